@@ -1,0 +1,18 @@
+# Notes
+
+## Open questions
+SPEC.md leaves these open. Each has the answer that the program gives today.
+
+- **Which value does a disputed cell have?** The one that rests on the oldest replacement. So where a replacement clashes with an adjustment, the adjusted value stands and the replacement is the alternative.
+- **Is it a dispute if clashing edits come to the same number?** No, so two people who settle a dispute in the same way don't start another.
+- **What does an adjustment do to a cell that's already disputed?** It moves every alternative, and the cell stays disputed.
+- **Can an adjustment that was replaced come back?** Only as part of an alternative, when someone else made a further adjustment on top of it without knowing of the replacement.
+
+## Rules that must always hold
+1. Every cell of a field lies in exactly one piece, and no piece leaves the grid.
+2. A cell's value, and whether it's disputed, are what tracking that cell alone would give.
+3. My edit is never thrown away by someone who hadn't seen it. Adjustments add together, each of them once, and a replacement that clashes is kept as an alternative.
+4. Settling part of a disputed area changes nothing else, so the rest stays disputed.
+5. Nodes that have heard of the same edits hold the same pieces, however messages were lost, repeated or reordered.
+6. A crash never loses an edit that was made.
+7. Neighboring cells with one history share a piece, so the cost follows the edits and not the size of the grid.
