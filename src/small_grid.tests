@@ -1,0 +1,29 @@
+// A grid that's small enough to check cell by cell, and for generated rectangles to overlap often.
+import ./rect { Cell, Rect }
+
+pub const grid = Rect { left: 0, top: 0, right: 6, bottom: 6 }
+
+pub type Coordinate = Int where 0 <= it < 6
+pub data Corners { x1: Coordinate, y1: Coordinate, x2: Coordinate, y2: Coordinate }
+
+pub fn Corners.area(self) -> Rect {
+  Rect {
+    left: min(@x1, @x2),
+    top: min(@y1, @y2),
+    right: max(@x1, @x2) + 1,
+    bottom: max(@y1, @y2) + 1,
+  }
+}
+
+pub fn area_at(x: Int, y: Int, width: Int, height: Int) -> Rect {
+  Rect { left: x, top: y, right: x + width, bottom: y + height }
+}
+
+pub fn cells_of(area: Rect) -> List<Cell> {
+  var cells = List<Cell>()
+  for y in area.top..area.bottom {
+    for x in area.left..area.right { cells.push(Cell { x, y }) }
+  }
+
+  cells
+}
