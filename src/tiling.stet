@@ -1,0 +1,101 @@
+// A value for every cell of a grid, kept as rectangular pieces whose cells share one value.
+import ./rect { Cell, Rect }
+
+pub data Piece<V> { area: Rect, value: V }
+
+pub type Tiling<V> { pub readonly bounds: Rect, pub readonly pieces: List<Piece<V>> }
+
+pub fn Tiling.filled<V>(bounds: Rect, take value: V) -> Tiling<V> {
+  Tiling { bounds, pieces: [Piece { area: bounds, value }] }
+}
+
+pub fn Tiling.at<V: Copy>(self, cell: Cell) -> V? {
+  index = try @pieces.find_where(piece => piece.area.has(cell))
+  @pieces[index].value
+}
+
+// Changes the value of each cell in an area, by splitting pieces and then rejoining them.
+pub fn Tiling.update<V: Equal + Copy + Owned>(edit self, area: Rect, change: fn(V) -> V) {
+  // Only a piece that touches the area can be split, or can join one that was.
+  near = remove_touching(edit @pieces, area)
+  @pieces.append(rejoined(split(near, area, change)))
+}
+
+// Returns the pieces that a window falls into if only a summary of each value matters.
+// They're in reading order.
+pub fn Tiling.view<V, W: Equal + Copy>(self, window: Rect, summary: fn(V) -> W) -> List<Piece<W>> {
+  var visible = List<Piece<W>>()
+  for piece in @pieces {
+    if piece.area.overlap(window) is some(area) {
+      visible.push(Piece { area, value: summary(piece.value) })
+    }
+  }
+
+  rejoined(visible).sorted_by(piece => (piece.area.top, piece.area.left))
+}
+
+fn remove_touching<V>(edit pieces: List<Piece<V>>, area: Rect) -> List<Piece<V>> {
+  var removed = List<Piece<V>>(), index = 0
+  while index < pieces.size {
+    if pieces[index].area.touches(area) {
+      removed.push(pieces.swap_remove(index))
+    } else {
+      index += 1
+    }
+  }
+
+  removed
+}
+
+fn add_pieces<V: Copy>(edit pieces: List<Piece<V>>, areas: [Rect], value: V) {
+  from value
+
+  for area in areas { pieces.push(Piece { area, value }) }
+}
+
+// Cuts the pieces along an area's edges, and changes the parts that are inside it.
+fn split<V: Copy>(pieces: [Piece<V>], area: Rect, change: fn(V) -> V) -> List<Piece<V>> {
+  var parts = List<Piece<V>>()
+  for piece in pieces {
+    if piece.area.overlap(area) is some(inside) {
+      parts.push(Piece { area: inside, value: change(piece.value) })
+      add_pieces(edit parts, piece.area.around(inside), piece.value)
+    } else {
+      parts.push(piece)
+    }
+  }
+
+  parts
+}
+
+fn Piece.can_join<V: Equal>(self, other: Piece<V>) -> Bool {
+  @area.can_join(other.area) and @value == other.value
+}
+
+// Joins pieces until no two can join. It sweeps down the grid, so that each piece is only compared
+// with the open ones, which reach the row that the sweep has come to.
+fn rejoined<V: Equal + Copy>(take pieces: List<Piece<V>>) -> List<Piece<V>> {
+  pieces.sort_by_int(piece => -piece.area.top)
+  var finished = List<Piece<V>>(), open = List<Piece<V>>()
+  while pieces.pop() is some(piece) {
+    unswept = Rect { left: 0, top: piece.area.top, right: Int.max_value(), bottom: Int.max_value() }
+    still_open = remove_touching(edit open, unswept)
+    finished.append(replace(edit open, still_open))
+    add_and_join(edit open, piece)
+  }
+
+  finished.append(open)
+  finished
+}
+
+fn add_and_join<V: Equal + Copy>(edit pieces: List<Piece<V>>, take added: Piece<V>) {
+  var waiting: List<Piece<V>> = [added]
+  while waiting.pop() is some(piece) {
+    if pieces.find_where(other => piece.can_join(other)) is some(index) {
+      neighbor = pieces.swap_remove(index)
+      add_pieces(edit waiting, piece.area.joined(neighbor.area), piece.value)
+    } else {
+      pieces.push(piece)
+    }
+  }
+}

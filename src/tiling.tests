@@ -1,0 +1,77 @@
+import random
+import ./small_grid { Corners, area_at, cells_of, grid }
+
+// With only three colors, neighbors often come to match.
+type Color = Int where 0 <= it < 3
+type Brush = paint(Color) | cycle
+
+fn Brush.applied_to(self, color: Int) -> Int {
+  match self {
+    :paint(new_color) => new_color
+    :cycle => (color + 1) % 3
+  }
+}
+
+fn check_against_plain_grid(bounds: Rect, strokes: [(Rect, Brush)]) {
+  var tiling = Tiling.filled(bounds, 0), colors = Map.of(cells_of(bounds), cell => (cell, 0))
+  for (area, brush) in strokes {
+    tiling.update(area, color => brush.applied_to(color))
+    for cell in cells_of(area) { colors[cell] = brush.applied_to(colors[cell]) }
+
+    for cell, color in colors {
+      expect tiling.pieces.count(piece => piece.area.has(cell)) == 1
+      expect tiling.at(cell) == color
+    }
+
+    for piece in tiling.pieces {
+      expect bounds.encloses(piece.area)
+      expect not tiling.pieces.any(other => piece.can_join(other))
+    }
+  }
+
+  // The same colors give the same pieces, even when they're painted a cell at a time.
+  var repainted = Tiling.filled(bounds, 0)
+  for cell, color in colors { repainted.update(area_at(cell.x, cell.y, 1, 1), _ => color) }
+  expect Set.of(repainted.pieces) == Set.of(tiling.pieces)
+}
+
+test "pieces match a plain grid, and stay joined" (strokes: List<(Corners, Brush)>) {
+  check_against_plain_grid(grid, strokes.map(((corners, brush)) => (corners.area(), brush)))
+}
+
+test "so they do after many strokes on a larger grid" {
+  var rng = random.new(each(0..5))
+  strokes = List.filled_by(100, _ => {
+    area = area_at(rng.below(16), rng.below(16), rng.between(1, 8), rng.between(1, 8))
+    (area, if rng.chance(0.5) { Brush.cycle } else { Brush.paint(rng.below(3)) })
+  })
+
+  check_against_plain_grid(area_at(0, 0, 23, 23), strokes)
+}
+
+test "a piece splits around a change, and rejoins when it's undone" {
+  var tiling = Tiling.filled(area_at(0, 0, Int.max_value(), Int.max_value()), 0)
+  tiling.update(area_at(10, 10, 5, 5), height => height + 1)
+  expect tiling.pieces.size == 5
+  tiling.update(area_at(10, 10, 5, 5), height => height - 1)
+  expect tiling.pieces.size == 1
+}
+
+test "a view is cut to its window, and joins what looks the same" {
+  var tiling = Tiling.filled(grid, 0)
+  tiling.update(area_at(0, 0, 2, 6), _ => 1)
+  tiling.update(area_at(2, 0, 2, 6), _ => 2)
+  expect tiling.view(area_at(1, 1, 4, 2), height => height > 0) == [
+    Piece { area: area_at(1, 1, 3, 2), value: true },
+    Piece { area: area_at(4, 1, 1, 2), value: false },
+  ]
+}
+
+test "a part that's left below the sweep's row can still join" {
+  check_against_plain_grid(grid, [
+    (area_at(0, 0, 1, 2), :cycle),
+    (area_at(0, 0, 2, 3), :cycle),
+    (area_at(0, 0, 1, 1), :cycle),
+    (area_at(0, 0, 2, 3), :paint(0)),
+  ])
+}
