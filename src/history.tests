@@ -1,0 +1,105 @@
+// Three nodes' copies of one cell, which starts at 100.
+type Copies {
+  histories: List<History> = List.filled(3, History(100)),
+  seen: List<Seen> = List.filled(3, Seen()),
+}
+
+const ann = 0
+const bob = 1
+const cy = 2
+
+fn Copies.make(edit self, node: Size, action: Action) {
+  stamp = @seen[node].stamp_next(node)
+  @histories[node] = @histories[node].after(stamp, action)
+}
+
+fn Copies.send(edit self, from: Size, to: Size) {
+  @histories[to] = merged(@histories[to], @seen[to], @histories[from], @seen[from])
+  @seen[to] = @seen[to].union(@seen[from])
+}
+
+// Spreads every edit, and returns the values that all the nodes then have.
+fn Copies.agreed_values(edit self) -> List<i128> {
+  for (from, to) in [(ann, bob), (bob, cy), (cy, ann), (cy, bob)] { @send(from, to) }
+  expect @histories.all(history => history == @histories[ann])
+  @histories[ann].values()
+}
+
+fn clash() -> Copies {
+  var copies = Copies {}
+  copies.make(ann, :set(50))
+  copies.make(bob, :add(5))
+  _ = copies.agreed_values()
+  copies
+}
+
+test "concurrent adjustments add together, and one that both had seen counts once" {
+  var copies = Copies {}
+  copies.make(ann, :add(1))
+  copies.send(ann, bob)
+  copies.make(ann, :add(20))
+  copies.make(bob, :add(20))
+  expect copies.agreed_values() == [141]
+}
+
+test "a replacement that has seen an edit replaces it" {
+  var copies = Copies {}
+  copies.make(ann, each(Action.add(5), Action.set(7)))
+  copies.send(ann, bob)
+  copies.make(bob, :set(50))
+  expect copies.agreed_values() == [50]
+}
+
+test "a replacement that clashes with an adjustment is the alternative" {
+  expect clash().histories[ann].values() == [105, 50]
+}
+
+test "clashing replacements are all kept, and equal ones are one value" {
+  var copies = Copies {}
+  copies.make(cy, :set(1))
+  copies.make(bob, :set(2))
+  copies.make(ann, :set(1))
+  expect copies.agreed_values() == [1, 2]
+}
+
+test "adjusting a disputed cell moves every alternative" {
+  var copies = clash()
+  copies.make(cy, :add(-10))
+  expect copies.agreed_values() == [95, 40]
+}
+
+test "settling ends a dispute, unless someone else settles it differently" {
+  var copies = clash()
+  copies.make(ann, :pick(1))
+  value = each(50, 60)
+  copies.make(bob, :settle(value))
+  expect copies.agreed_values().map(each => Int(each)) == Set.of([50, value]).keys()
+}
+
+test "settling leaves alone a cell that isn't disputed, or lacks the value that was picked" {
+  stamp = Stamp { time: 9, node: ann }
+  expect History(100).after(stamp, each(Action.settle(1), Action.pick(0))) == History(100)
+  disputed = clash().histories[ann]
+  expect disputed.after(stamp, :pick(2)) == disputed
+}
+
+test "a replaced adjustment lives on under one that was made on top of it" {
+  var copies = Copies {}
+  copies.make(ann, :add(3))
+  copies.send(ann, cy)
+  copies.make(ann, :set(50))
+  copies.make(bob, :add(10))
+  copies.send(bob, ann)
+  copies.make(ann, :add(200))
+  expect copies.histories[ann].values() == [310, 250]
+
+  copies.make(cy, :add(4000))
+  expect copies.agreed_values() == [4313, 250]
+}
+
+test "sums are exact beyond 64 bits" {
+  var copies = Copies {}
+  copies.make(ann, :add(Int.max_value()))
+  copies.make(bob, :add(Int.max_value()))
+  expect copies.agreed_values() == [i128(Int.max_value()) * 2 + 100]
+}
