@@ -62,6 +62,8 @@ pub fn History.values(self) -> List<i128> {
 
 pub fn History.is_disputed(self) -> Bool { @values().size > 1 }
 
+pub fn History.is_news_to(self, seen: Seen) -> Bool { @heads.any(head => not seen.has(head.stamp)) }
+
 // Returns the history after an edit by someone who has seen all of this one.
 pub fn History.after(self, stamp: Stamp, action: Action) -> History {
   match action {

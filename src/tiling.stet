@@ -21,6 +21,15 @@ pub fn Tiling.update<V: Equal + Copy + Owned>(edit self, area: Rect, change: fn(
   @pieces.append(rejoined(split(near, area, change)))
 }
 
+// Combines each cell's value with that of the piece that's laid over it, if there is one.
+pub fn Tiling.overlay<V: Equal + Copy + Owned>(
+  edit self,
+  layer: [Piece<V>],
+  combine: fn(V, V) -> V,
+) {
+  for piece in layer { @update(piece.area, value => combine(value, piece.value)) }
+}
+
 // Returns the pieces that a window falls into if only a summary of each value matters.
 // They're in reading order.
 pub fn Tiling.view<V, W: Equal + Copy>(self, window: Rect, summary: fn(V) -> W) -> List<Piece<W>> {
