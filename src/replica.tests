@@ -1,6 +1,8 @@
-import ./small_grid { area_at, grid }
+import random
+import ./cell_model { Knowledge, Model, first_values }
+import ./small_grid { Corners, area_at, grid }
 
-fn new_replica(node: NodeId) -> Replica { Replica(node, grid, [100, 0]) }
+fn new_replica(node: NodeId) -> Replica { Replica(node, grid, first_values) }
 
 fn Replica.edit_height(edit self, area: Rect, action: Action) {
   @make(Edit { field: 0, area, action })
@@ -53,4 +55,75 @@ test "a replacement rejoins all that it covers, on every node" {
   bob.edit_height(grid, :set(0))
   expect ann.merge(bob.patch_to(ann)) == :merged
   expect ann.fields[0].pieces.size == 1 and bob.fields[0].pieces.size == 1
+}
+
+type Peer = Int where 0 <= it < 3
+type Few = Int where 0 <= it < 2
+
+// A patch that's been offered can be delivered at any later time, to anyone, any number of times.
+type Step =
+  | make(Peer, Few, Corners, Action)
+  | offer(Peer, Peer)
+  | deliver(Peer, u8)  // counts back from the newest patch
+
+fn check_against_model(steps: [Step]) {
+  var replicas = List.filled_by(3, node => new_replica(node)), model = Model(3)
+  var offered = List<(Patch, Knowledge)>()
+  for step in steps {
+    match step {
+      :make(node, field, corners, action) => {
+        change = Edit { field, area: corners.area(), action }
+        replicas[node].make(change)
+        model.make(node, change)
+        model.check(replicas[node])
+      }
+      :offer(from, to) => if replicas[from].patch_for(replicas[to].seen) is some(patch) {
+        offered.insert(0, (patch, model.knowledge[from]))
+      }
+      :deliver(to, age) => if not offered.is_empty() {
+        (patch, news) = offered[Int(age) % offered.size]
+        if replicas[to].merge(patch) is not :early { model.learn(to, news) }
+        model.check(replicas[to])
+      }
+    }
+  }
+
+  for (from, to) in [(0, 1), (1, 2), (2, 0), (2, 1)] {
+    if replicas[from].patch_for(replicas[to].seen) is some(patch) {
+      expect replicas[to].merge(patch) == :merged
+    }
+
+    model.learn(to, model.knowledge[from])
+  }
+
+  for each in replicas {
+    model.check(each)
+    for field, tiling in each.fields {
+      expect tiling.pieces.all(piece => replicas[0].fields[field].pieces.has(piece))
+    }
+  }
+}
+
+test "every cell matches a model that tracks it alone" (steps: List<Step>) {
+  check_against_model(steps)
+}
+
+test "so it does in long runs that are full of clashes" {
+  var rng = random.new(each(0..40))
+  check_against_model(List.filled_by(150, _ => {
+    corners = Corners { x1: rng.below(6), y1: rng.below(6), x2: rng.below(6), y2: rng.below(6) }
+    number = rng.between(-3, 3)
+    actions: List<Action> = [
+      :add(number),
+      :add(number),
+      :set(number),
+      :settle(number),
+      :pick(rng.below(3)),
+    ]
+    match rng.below(3) {
+      0 => Step.make(rng.below(3), rng.below(2), corners, actions[rng.below(5)])
+      1 => Step.offer(rng.below(3), rng.below(3))
+      else => Step.deliver(rng.below(3), u8(rng.below(4)))
+    }
+  }))
 }

@@ -1,0 +1,123 @@
+// The slow way that pieces have to match: every cell has its own log of every edit, and every edit
+// lists all those that its author had seen. It has no pieces, version vectors, patches or merging.
+import ./rect { Cell }
+import ./replica { Edit, Replica }
+import ./small_grid { cells_of, grid }
+
+// An edit's depth is one more than that of any edit it had seen. Lower names are older.
+data Name { depth: Int, author: Int }
+
+Name is Ordered
+
+pub type Knowledge { names: Set<Name> }
+
+// An adjustment records, for each replacement that it was made on, the adjustments already there.
+type Effect = replace(i128) | adjust(Int, Map<Name, Set<Name>>)
+data Event { saw: Set<Name>, effect: Effect }
+type CellLog { events: Map<Name, Event> }
+
+fn CellLog.known(self, names: Set<Name>) -> List<Name> {
+  @events.keys().filter(name => names.has(name))
+}
+
+fn CellLog.saw(self, later: Name, earlier: Name) -> Bool { @events[later].saw.has(earlier) }
+
+// The replacements that the latest edits rest on, each with the adjustments on top of it.
+fn CellLog.standing(self, names: Set<Name>) -> Map<Name, Set<Name>> {
+  known = @known(names)
+  var standing = Map<Name, Set<Name>>()
+  for name in known.filter(each => not known.any(later => @saw(later, each))) {
+    match @events[name].effect {
+      :replace(_) => standing[name] = Set()
+      :adjust(_, made_on) => for replacement, below in made_on {
+        standing.get_or_insert(replacement, Set()).extend(below.keys() + [name])
+      }
+    }
+  }
+
+  standing
+}
+
+fn CellLog.total(self, names: [Name]) -> i128 {
+  names.sum(name => match @events[name].effect {
+    :replace(value) => value
+    :adjust(amount, _) => i128(amount)
+  })
+}
+
+fn CellLog.values(self, names: Set<Name>) -> List<i128> {
+  standing = @standing(names)
+  var values = List<i128>()
+  for name in standing.keys().sorted() {
+    values.push_unique(@total(standing[name].keys() + [name]))
+  }
+
+  values
+}
+
+// What people rely on, worked out without `standing`, in case that shares a mistake with the code.
+fn CellLog.check_no_harm(self, names: Set<Name>, values: [i128]) {
+  known = @known(names)
+  replacements = known.filter(name => @events[name].effect is :replace(_))
+
+  // A replacement that nobody knowingly replaced is still there, with every later adjustment.
+  for name in replacements.filter(each => not replacements.any(later => @saw(later, each))) {
+    expect values.has(@total(known.filter(later => later == name or @saw(later, name))))
+  }
+
+  // There's no dispute unless a replacement and another edit were made unaware of each other.
+  if replacements.all(a => known.all(b => a == b or @saw(a, b) or @saw(b, a))) {
+    expect values.size == 1
+  }
+}
+
+pub const first_values = [100, 0]
+
+pub type Model { logs: Map<(Int, Cell), CellLog>, pub knowledge: List<Knowledge> }
+
+pub fn Model.new(node_count: Size) -> Model {
+  start = Name { depth: 0, author: 0 }
+  var logs = Map<(Int, Cell), CellLog>()
+  for field, value in first_values {
+    events = Map.of_pairs([(start, Event { saw: Set(), effect: :replace(value) })])
+    for cell in cells_of(grid) { logs[(field, cell)] = CellLog { events } }
+  }
+
+  Model { logs, knowledge: List.filled(node_count, Knowledge { names: Set.of([start]) }) }
+}
+
+pub fn Model.make(edit self, author: Size, change: Edit) {
+  saw = @knowledge[author].names
+  name = Name { depth: 1 + (saw.keys().max() else panic("everyone knows the start")).depth, author }
+  for cell in cells_of(change.area) {
+    edit log = @logs[(change.field, cell)]
+    values = log.values(saw)
+    effect: Effect = match change.action {
+      :set(value) => :replace(value)
+      :add(amount) => :adjust(amount, log.standing(saw))
+      :settle(value) if values.size > 1 => :replace(value)
+      :pick(index) if values.size > max(index, 1) => :replace(values[index])
+      else => continue
+    }
+
+    log.events[name] = Event { saw, effect }
+  }
+
+  @knowledge[author].names.add(name)
+}
+
+pub fn Model.learn(edit self, node: Size, news: Knowledge) {
+  @knowledge[node].names.add_all(news.names)
+}
+
+pub fn Model.check(self, actual: Replica) {
+  names = @knowledge[actual.node].names
+  for (field, cell), log in @logs {
+    holders = actual.fields[field].pieces.filter(piece => piece.area.has(cell))
+    expect holders.size == 1
+    values = log.values(names)
+    expect holders[0].value.values() == values
+    expect holders[0].value.is_disputed() == (values.size > 1)
+    log.check_no_harm(names, values)
+  }
+}
