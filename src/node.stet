@@ -1,0 +1,72 @@
+// The rules that a node follows: what it says to its peers, and what it saves so as to survive a
+// crash.
+import ./replica { Edit, Patch, Replica }
+import ./version { NodeId, Seen }
+
+// Nodes keep asking each other for news, so nothing has to be acknowledged or sent again.
+pub type Message = ask(Seen) | patch(Patch)
+
+type Record = made(Edit) | merged(Patch)
+
+// What survives a crash: an earlier replica, and what has happened to it since.
+pub type Storage { checkpoint: Replica, journal: List<Record> = [] }
+
+// A longer journal is replaced by a new checkpoint, which keeps restarts short.
+const max_journal_size = 64
+const ticks_between_saves = 4
+
+// A running node. `unsaved` has the patches that it has merged since it last saved.
+pub type Node { pub readonly replica: Replica, storage: Storage, unsaved: List<Record> = [] }
+
+pub fn Storage.new(take first: Replica) -> Storage { Storage { checkpoint: first } }
+
+pub fn Node.start(take storage: Storage) -> Node {
+  var restored = storage.checkpoint
+  for record in storage.journal {
+    match record {
+      :made(change) => restored.make(change)
+      :merged(patch) => if restored.merge(patch) is not :merged {
+        panic("a saved patch merges as it did the first time")
+      }
+    }
+  }
+
+  Node { replica: restored, storage }
+}
+
+pub fn Node.crash(take self) -> Storage { take @storage }
+
+pub fn Node.save(edit self) {
+  @storage.journal.append(@unsaved.take())
+  if @storage.journal.size > max_journal_size { @storage = Storage(@replica) }
+}
+
+// An edit is saved, with all that it has seen, before anyone can hear of it. Otherwise a node could
+// forget it in a crash, and give its stamp to a different edit.
+pub fn Node.make(edit self, change: Edit) {
+  @replica.make(change)
+  @unsaved.push(:made(change))
+  @save()
+}
+
+// Does a tick's chores, and returns the peer to ask for news. Each peer gets its turn.
+pub fn Node.tick(edit self, now: Size, node_count: Size) -> NodeId? {
+  if now % ticks_between_saves == 0 { @save() }
+  if node_count < 2 { return none }
+
+  (@replica.node + 1 + now % (node_count - 1)) % node_count
+}
+
+pub fn Node.ask(self) -> Message { :ask(@replica.seen) }
+
+// Returns the reply, if there is one. A patch needn't be saved at once, since it can be fetched
+// again.
+pub fn Node.receive(edit self, take message: Message) -> Message? {
+  match take message {
+    :ask(seen) => :patch(try @replica.patch_for(seen))
+    :patch(patch) => {
+      if @replica.merge(patch) is :merged { @unsaved.push(:merged(patch)) }
+      none
+    }
+  }
+}

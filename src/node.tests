@@ -1,0 +1,82 @@
+import ./history { Action }
+import ./rect { Cell }
+import ./small_grid { Corners, area_at, grid }
+
+fn new_node(id: Size) -> Node { Node.start(Storage(Replica(id, grid, [0]))) }
+
+fn Node.restarted(self) -> Node { Node.start(@crash()) }
+
+fn Node.raise(edit self, x: Int) {
+  @make(Edit { field: 0, area: area_at(x, 0, 1, 1), action: :add(1) })
+}
+
+fn Node.height(self, x: Int) -> List<i128>? { @replica.fields[0].at(Cell { x, y: 0 })?.values() }
+
+fn Node.pull(edit self, edit peer: Node) {
+  if peer.receive(@ask()) is some(reply) { expect @receive(reply) is none }
+}
+
+test "a node asks each of its peers in turn" {
+  var bob = new_node(1)
+  expect List.filled_by(4, now => bob.tick(now, 4)) == [2, 3, 0, 2]
+
+  var alone = new_node(0)
+  expect alone.tick(0, 1) is none
+}
+
+test "a crash loses an unsaved patch, which is fetched again" {
+  var ann = new_node(0), bob = new_node(1)
+  ann.raise(0)
+  bob.pull(edit ann)
+  bob = bob.restarted()
+  expect bob.height(0) == [0]
+
+  bob.pull(edit ann)
+  bob.save()
+  expect bob.restarted().height(0) == [1]
+}
+
+test "a reply to a question from before a crash can't leave a gap" {
+  var ann = new_node(0), bob = new_node(1)
+  ann.raise(0)
+  bob.pull(edit ann)
+  ann.raise(1)
+  late_reply = ann.receive(bob.ask()) else panic("ann has news")
+  bob = bob.restarted()
+  expect bob.receive(late_reply) is none
+
+  bob.pull(edit ann)
+  expect bob.height(0) == [1] and bob.height(1) == [1]
+}
+
+test "each edit counts once after a restart, on both sides of a checkpoint" {
+  var ann = new_node(0)
+  for count in 1..=3 * max_journal_size {
+    ann.raise(0)
+    ann = ann.restarted()
+    expect ann.height(0) == [i128(count)]
+    expect ann.storage.journal.size <= max_journal_size
+  }
+}
+
+type Step = make(Corners, Action) | pull | save | restart | change_places
+
+test "a node restarts as it was at its last edit or save" (steps: List<Step>) {
+  var node = new_node(0), peer = new_node(1)
+  var saved = copy node.replica, saved_by_peer = copy peer.replica
+  for step in steps {
+    match step {
+      :make(corners, action) => node.make(Edit { field: 0, area: corners.area(), action })
+      :pull => node.pull(edit peer)
+      :save => node.save()
+      :restart => node = node.restarted()
+      :change_places => {
+        swap(edit node, edit peer)
+        swap(edit saved, edit saved_by_peer)
+      }
+    }
+
+    if step is :make(_, _) | :save { saved = copy node.replica }
+    expect node.restarted().replica == saved
+  }
+}
