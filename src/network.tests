@@ -1,0 +1,35 @@
+// Sends the numbers below 10,000 from node 0 to node 1, and returns those that arrive in time.
+fn carry(edit network: Network<Int>) -> List<Int> {
+  var rng = random.new(1), arrived = List<Int>()
+  for message in 0..10_000 {
+    network.send(Envelope { sender: 0, receiver: 1, message }, edit rng)
+  }
+
+  for _ in 0..=network.faults.delay { arrived.append(network.tick().map(each => each.message)) }
+  expect network.arriving_at.is_empty()
+  arrived
+}
+
+test "with no faults, each message arrives once and in order" {
+  var network = Network<Int>()
+  expect carry(edit network) == List.filled_by(10_000, message => message)
+}
+
+test "faults lose, repeat and reorder messages, and are counted" {
+  var network = Network<Int>()
+  network.faults = Faults { loss: 30, repeat: 20, delay: 5 }
+  arrived = carry(edit network)
+  Counts { sent, lost, repeated } = network.counts
+  expect sent == 10_000 and 2800 < lost < 3200 and 1250 < repeated < 1550
+  expect arrived.size == sent - lost + repeated and Set.of(arrived).size == sent - lost
+  expect not arrived.is_sorted()
+}
+
+test "messages can't cross a split, but flow on each side of it" {
+  var network = Network<Int>()
+  network.cut_off.add(each(0, 1))
+  expect carry(edit network).is_empty() and network.counts.lost == 10_000
+
+  network.cut_off.extend([0, 1])
+  expect carry(edit network).size == 10_000
+}
