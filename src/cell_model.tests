@@ -1,8 +1,9 @@
 // The slow way that pieces have to match: every cell has its own log of every edit, and every edit
-// lists all those that its author had seen. It has no pieces, version vectors, patches or merging.
+// lists all those that its author had seen. It has no pieces, patches or merging.
 import ./rect { Cell }
 import ./replica { Edit, Replica }
 import ./small_grid { cells_of, grid }
+import ./version { Seen }
 
 // An edit's depth is one more than that of any edit it had seen. Lower names are older.
 data Name { depth: Int, author: Int }
@@ -73,7 +74,11 @@ fn CellLog.check_no_harm(self, names: Set<Name>, values: [i128]) {
 
 pub const first_values = [100, 0]
 
-pub type Model { logs: Map<(Int, Cell), CellLog>, pub knowledge: List<Knowledge> }
+pub type Model {
+  logs: Map<(Int, Cell), CellLog>,
+  names: List<Name>,
+  pub knowledge: List<Knowledge>,
+}
 
 pub fn Model.new(node_count: Size) -> Model {
   start = Name { depth: 0, author: 0 }
@@ -83,7 +88,11 @@ pub fn Model.new(node_count: Size) -> Model {
     for cell in cells_of(grid) { logs[(field, cell)] = CellLog { events } }
   }
 
-  Model { logs, knowledge: List.filled(node_count, Knowledge { names: Set.of([start]) }) }
+  Model {
+    logs,
+    names: [start],
+    knowledge: List.filled(node_count, Knowledge { names: Set.of([start]) }),
+  }
 }
 
 pub fn Model.make(edit self, author: Size, change: Edit) {
@@ -103,11 +112,21 @@ pub fn Model.make(edit self, author: Size, change: Edit) {
     log.events[name] = Event { saw, effect }
   }
 
+  @names.push(name)
   @knowledge[author].names.add(name)
 }
 
 pub fn Model.learn(edit self, node: Size, news: Knowledge) {
   @knowledge[node].names.add_all(news.names)
+}
+
+pub fn Model.learn_all(edit self, node: Size) { @knowledge[node].names = Set.of(@names) }
+
+// Takes a node's word for which of the others' edits have reached it. It has to know all of its
+// own.
+pub fn Model.knows_just(edit self, node: Size, seen: Seen) {
+  known = @names.filter(name => name.author == node or name.depth <= seen.time_of(name.author))
+  @knowledge[node].names = Set.of(known)
 }
 
 pub fn Model.check(self, actual: Replica) {
@@ -119,5 +138,12 @@ pub fn Model.check(self, actual: Replica) {
     expect holders[0].value.values() == values
     expect holders[0].value.is_disputed() == (values.size > 1)
     log.check_no_harm(names, values)
+  }
+}
+
+pub fn check_same_pieces(one: Replica, other: Replica) {
+  for field, tiling in one.fields {
+    expect tiling.pieces.size == other.fields[field].pieces.size
+    expect tiling.pieces.all(piece => other.fields[field].pieces.has(piece))
   }
 }

@@ -1,6 +1,6 @@
 import random
 import ./cell_model { Knowledge, Model, first_values }
-import ./small_grid { Corners, area_at, grid }
+import ./small_grid { Corners, area_at, grid, random_action, random_corners }
 
 fn new_replica(node: NodeId) -> Replica { Replica(node, grid, first_values) }
 
@@ -98,9 +98,7 @@ fn check_against_model(steps: [Step]) {
 
   for each in replicas {
     model.check(each)
-    for field, tiling in each.fields {
-      expect tiling.pieces.all(piece => replicas[0].fields[field].pieces.has(piece))
-    }
+    cell_model.check_same_pieces(each, replicas[0])
   }
 }
 
@@ -111,17 +109,8 @@ test "every cell matches a model that tracks it alone" (steps: List<Step>) {
 test "so it does in long runs that are full of clashes" {
   var rng = random.new(each(0..40))
   check_against_model(List.filled_by(150, _ => {
-    corners = Corners { x1: rng.below(6), y1: rng.below(6), x2: rng.below(6), y2: rng.below(6) }
-    number = rng.between(-3, 3)
-    actions: List<Action> = [
-      :add(number),
-      :add(number),
-      :set(number),
-      :settle(number),
-      :pick(rng.below(3)),
-    ]
     match rng.below(3) {
-      0 => Step.make(rng.below(3), rng.below(2), corners, actions[rng.below(5)])
+      0 => Step.make(rng.below(3), rng.below(2), random_corners(edit rng), random_action(edit rng))
       1 => Step.offer(rng.below(3), rng.below(3))
       else => Step.deliver(rng.below(3), u8(rng.below(4)))
     }

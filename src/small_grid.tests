@@ -1,4 +1,6 @@
 // A grid that's small enough to check cell by cell, and for generated rectangles to overlap often.
+import random { Rng }
+import ./history { Action }
 import ./rect { Cell, Rect }
 
 pub const grid = Rect { left: 0, top: 0, right: 6, bottom: 6 }
@@ -26,4 +28,18 @@ pub fn cells_of(area: Rect) -> List<Cell> {
   }
 
   cells
+}
+
+pub fn random_corners(edit rng: Rng) -> Corners {
+  Corners { x1: rng.below(6), y1: rng.below(6), x2: rng.below(6), y2: rng.below(6) }
+}
+
+// The numbers are small, so that clashing edits sometimes come to the same value.
+pub fn random_action(edit rng: Rng) -> Action {
+  match rng.below(5) {
+    0 => :set(rng.between(-3, 3))
+    1 => :settle(rng.between(-3, 3))
+    2 => :pick(rng.below(3))
+    else => :add(rng.between(-3, 3))
+  }
 }

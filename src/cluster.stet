@@ -1,0 +1,112 @@
+// Runs nodes on the simulated network, a tick at a time, and crashes them. A seed repeats a run.
+import random { Rng }
+import ./network { Envelope, Faults, Network, Percent, happens }
+import ./node { Message, Node, Storage }
+import ./rect { Rect }
+import ./replica { Edit, Replica }
+import ./version { NodeId }
+
+// A node that crashed by chance has a tick at which it restarts. Others wait to be restarted.
+type Machine = up(Node) | down(Storage, restart_at: Int?)
+
+const max_downtime = 5
+
+pub data NodeDown { id: NodeId }
+
+pub type Cluster {
+  machines: List<Machine>,
+  rng: Rng,
+  pub network: Network<Message> = Network(),
+  pub crash_chance: Percent = 0,  // for each node in each tick
+  pub readonly crash_count: Size = 0,
+}
+
+pub fn Cluster.new(node_count: Size, grid: Rect, first_values: [Int], seed: Int) -> Cluster {
+  machines = List.filled_by(
+    node_count,
+    id => Machine.up(Node.start(Storage(Replica(id, grid, first_values)))),
+  )
+  Cluster { machines, rng: random.new(seed) }
+}
+
+pub fn Cluster.replica_of(self, id: NodeId) -> read Replica { @running(id).replica }
+
+fn Cluster.running(self, id: NodeId) -> edit Node fails NodeDown {
+  if edit @machines[id] is :up(running) { running } else { fail NodeDown { id } }
+}
+
+pub fn Cluster.make(edit self, id: NodeId, change: Edit) { @running(id).make(change) }
+
+// Gives one node all that another knows, at once and without the network.
+pub fn Cluster.send(edit self, sender: NodeId, receiver: NodeId) {
+  question = @running(receiver).ask()
+  if @running(sender).receive(question) is some(reply) { _ = @running(receiver).receive(reply) }
+}
+
+pub fn Cluster.crash(edit self, id: NodeId, restart_at: Int? = none) {
+  if @machines[id] is :up(_) { @crash_count += 1 }
+  @machines[id] = match @machines[id] {
+    :up(running) => :down(running.crash(), restart_at)
+    :down(storage, _) => :down(storage, restart_at)
+  }
+}
+
+pub fn Cluster.restart(edit self, id: NodeId) {
+  if @machines[id] is :down(storage, _) { @machines[id] = :up(Node.start(storage)) }
+}
+
+pub fn Cluster.tick(edit self) {
+  for envelope in take @network.tick() { @deliver(envelope) }
+
+  for id in 0..@machines.size {
+    @crash_or_recover(id)
+    @ask_a_peer(id)
+  }
+}
+
+fn Cluster.deliver(edit self, take envelope: Envelope<Message>) {
+  Envelope { sender, receiver, message } = take envelope
+  if edit @machines[receiver] is :up(running) and running.receive(message) is some(reply) {
+    @network.send(Envelope { sender: receiver, receiver: sender, message: reply }, edit @rng)
+  }
+}
+
+fn Cluster.crash_or_recover(edit self, id: NodeId) {
+  match @machines[id] {
+    :up(_) => if happens(@crash_chance, edit @rng) {
+      downtime = @rng.between(1, max_downtime)
+      @crash(id, @network.now + downtime)
+    }
+    :down(_, restart_at) => if restart_at == @network.now { @restart(id) }
+  }
+}
+
+fn Cluster.ask_a_peer(edit self, id: NodeId) {
+  node_count = @machines.size
+  if edit @machines[id] is :up(running) and running.tick(@network.now, node_count) is some(peer) {
+    @network.send(Envelope { sender: id, receiver: peer, message: running.ask() }, edit @rng)
+  }
+}
+
+// Says whether every node is up, and has seen the same edits.
+pub fn Cluster.is_in_step(self) -> Bool {
+  some(:up(first)) = @machines.first() else return @machines.is_empty()
+  @machines.all(machine => machine is :up(other) and other.replica.seen == first.replica.seen)
+}
+
+// Restarts every node, ends any split, and runs without faults until every node has saved every
+// edit.
+pub fn Cluster.sync(edit self) {
+  for id in 0..@machines.size { @restart(id) }
+  @network.cut_off = Set()
+
+  faults = replace(edit @network.faults, Faults {})
+  crash_chance = replace(edit @crash_chance, 0)
+  while not @is_in_step() { @tick() }
+  @network.faults = faults
+  @crash_chance = crash_chance
+
+  for edit machine in @machines {
+    if edit machine is :up(running) { running.save() }
+  }
+}

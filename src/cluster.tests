@@ -1,0 +1,84 @@
+import ./cell_model { Model, first_values }
+import ./rect { Cell }
+import ./small_grid { area_at, grid, random_action, random_corners }
+
+const raise = Edit { field: 0, area: area_at(0, 0, 1, 1), action: :add(1) }
+
+fn Cluster.corner(self, id: NodeId) -> List<i128>? {
+  @replica_of(id).fields[0].at(Cell { x: 0, y: 0 })?.values()
+}
+
+test "a node that's down takes no edits, and stays down until it's restarted" {
+  var cluster = Cluster(2, grid, first_values, 1)
+  cluster.make(0, raise)
+  cluster.crash(0)
+  for _ in 0..20 { cluster.tick() }
+  expect cluster.make(0, raise) fails NodeDown { id: 0 }
+  expect cluster.send(0, 1) fails NodeDown { id: 0 }
+  expect cluster.corner(1) == [100]
+
+  cluster.restart(0)
+  cluster.send(0, 1)
+  expect cluster.corner(1) == [101]
+}
+
+test "sync gets through whatever the faults are, saves, and leaves the faults as they were" {
+  node_count = each(1, 2, 7)
+  var cluster = Cluster(node_count, grid, first_values, 1)
+  for id in 0..node_count { cluster.make(id, raise) }
+  cluster.network.faults = Faults { loss: 100 }
+  cluster.network.cut_off.add(0)
+  cluster.crash_chance = 100
+  cluster.tick()
+  cluster.sync()
+  expect cluster.network.faults.loss == 100 and cluster.crash_chance == 100
+
+  for id in 0..node_count {
+    cluster.crash(id)
+    cluster.restart(id)
+    expect cluster.corner(id) == [i128(100 + node_count)]
+  }
+}
+
+test "nodes that edit at once match the model through faults and crashes, and end up equal" {
+  seed = each(0..24)
+  node_count = 2 + seed % 4
+  var cluster = Cluster(node_count, grid, first_values, seed), model = Model(node_count)
+  var rng = random.stream(seed, 1)
+  cluster.network.faults = Faults { loss: 25, repeat: 20, delay: 4 }
+  cluster.crash_chance = 8
+
+  for _ in 0..50 {
+    if rng.chance(0.1) {
+      cluster.network.cut_off = Set.of([rng.below(2 * node_count)])
+    }
+
+    cluster.tick()
+    for id in 0..node_count {
+      seen = cluster.replica_of(id).seen catch NodeDown(_) { continue }
+      model.knows_just(id, seen)
+      if rng.chance(0.3) {
+        area = random_corners(edit rng).area()
+        change = Edit { field: rng.below(2), area, action: random_action(edit rng) }
+        cluster.make(id, change)
+        model.make(id, change)
+      }
+
+      model.check(cluster.replica_of(id))
+    }
+  }
+
+  // The faults go on, and only the split is ended.
+  cluster.network.cut_off = Set()
+  while not cluster.is_in_step() {
+    expect cluster.network.now < 500
+    cluster.tick()
+  }
+
+  expect cluster.crash_count > 0
+  for id in 0..node_count {
+    model.learn_all(id)
+    model.check(cluster.replica_of(id))
+    cell_model.check_same_pieces(cluster.replica_of(id), cluster.replica_of(0))
+  }
+}
