@@ -44,15 +44,18 @@ pub fn Cluster.send(edit self, sender: NodeId, receiver: NodeId) {
 }
 
 pub fn Cluster.crash(edit self, id: NodeId, restart_at: Int? = none) {
-  if @machines[id] is :up(_) { @crash_count += 1 }
-  @machines[id] = match @machines[id] {
-    :up(running) => :down(running.crash(), restart_at)
-    :down(storage, _) => :down(storage, restart_at)
+  match edit @machines[id] {
+    :up(running) => {
+      storage = running.crash()
+      @machines[id] = :down(storage, restart_at)
+      @crash_count += 1
+    }
+    :down(_, planned) => planned = restart_at
   }
 }
 
 pub fn Cluster.restart(edit self, id: NodeId) {
-  if @machines[id] is :down(storage, _) { @machines[id] = :up(Node.start(storage)) }
+  if @machines[id] is :down(storage, _) { @machines[id] = :up(Node.start(copy storage)) }
 }
 
 pub fn Cluster.tick(edit self) {

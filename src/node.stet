@@ -34,7 +34,8 @@ pub fn Node.start(take storage: Storage) -> Node {
   Node { replica: restored, storage }
 }
 
-pub fn Node.crash(take self) -> Storage { take @storage }
+// Returns all that a crash leaves of the node.
+pub fn Node.crash(self) -> Storage { @storage }
 
 pub fn Node.save(edit self) {
   @storage.journal.append(@unsaved.take())

@@ -30,23 +30,28 @@ data Line { number: Int, words: List<Str> }
 fn Line.mistake(self, message: Str) -> Mistake { Mistake { line_number: @number, message } }
 
 pub fn parse(text: Str) -> Script {
-  var lines = Deque<Line>(), end = Line { number: 1, words: [] }
+  var lines = Deque<Line>(), end = 1
   for index, line in text.lines() {
     words = line.cut('#').0.words().list()
     if not words.is_empty() { lines.push_back(Line { number: index + 1, words }) }
-    end.number += 1
+    end += 1
   }
 
-  grid = (lines.pop_front() else end).grid()
-  nodes = (lines.pop_front() else end).nodes()
+  grid = next_line(edit lines, end).grid()
+  nodes = next_line(edit lines, end).nodes()
   var fields = List<Field>()
   while fields.is_empty() or (lines.first() is some(next) and next.words is ["field", ..]) {
-    fields.push((lines.pop_front() else end).new_field(fields))
+    fields.push(next_line(edit lines, end).new_field(fields))
   }
 
   setup = Setup { grid, nodes, fields }
   steps = lines.map(line => Step { line_number: line.number, command: line.command(setup) })
   Script { setup, steps }
+}
+
+// Past the last line there's a blank one, so that a missing line is reported like a wrong one.
+fn next_line(edit lines: Deque<Line>, end: Int) -> Line {
+  lines.pop_front() else Line { number: end, words: [] }
 }
 
 fn Line.grid(self) -> Rect {

@@ -1,0 +1,68 @@
+// These tests run the real main on a simulated machine.
+import server/scenarios { CommandResult, run_command }
+
+const ridge: Str = embed "../examples/ridge.txt"
+const ridge_output: Str = embed "../examples/ridge.out"
+const header = "grid 3x1\nnodes ann bob\nfield height 0\n"
+
+fn with_tool(scene: fn()) {
+  scenarios.run(main, autostart: false, files: [("ridge.txt", ridge)], scene)
+}
+
+fn run_lines(lines: [Str]) -> CommandResult {
+  run_command("run -", input: header + lines.join("\n"))
+}
+
+test "the example prints its fields and disputes" with scenarios {
+  with_tool(() => {
+    expect run_command("run ridge.txt") == CommandResult { stdout: ridge_output }
+  })
+}
+
+test "an edit waits behind a split until it heals" with scenarios {
+  with_tool(() => {
+    outcome = run_lines([
+      "split ann",
+      "ann: set height 1,0 1x1 7",
+      "run 5",
+      "bob: show height",
+      "heal",
+      "run 3",
+      "bob: show height",
+    ])
+    expect outcome.stdout.lines() == [
+      "height at bob, 0,0 3x1: 0 of 3 cells disputed",
+      "  0  0  0",
+      "height at bob, 0,0 3x1: 0 of 3 cells disputed",
+      "  0  7  0",
+      "8 ticks, 18 messages (8 lost, 0 repeated), 0 crashes: the nodes are in step",
+    ]
+  })
+}
+
+test "a line for a node that's down is skipped, and says so" with scenarios {
+  with_tool(() => {
+    outcome = run_lines([
+      "ann: crash",
+      "ann: add height 0,0 1x1 1",
+      "ann: restart",
+      "ann: add height 2,0 1x1 2",
+      "ann: send bob",
+      "bob: show height",
+    ])
+    expect outcome.stdout.lines() == [
+      "skipped line 5: ann is down",
+      "height at bob, 0,0 3x1: 0 of 3 cells disputed",
+      "  0  0  2",
+    ]
+  })
+}
+
+test "nothing is run if the script has a mistake, or can't be read" with scenarios {
+  with_tool(() => {
+    expect run_lines(["ann: show height", "cy: crash"])
+      == CommandResult { exit_code: 1, stderr: "gridpatch: line 5: no node is named cy\n" }
+    expect run_command("run x")
+      == CommandResult { exit_code: 2, stderr: "gridpatch: \"x\": no such file or folder\n" }
+  })
+}
