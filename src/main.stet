@@ -2,6 +2,7 @@
 import cli
 import io
 import system
+import ./random_script { Recipe }
 import ./script
 import ./simulation
 
@@ -13,6 +14,7 @@ data Options {
 
 type Command =
   | run(script: cli.FileOrDash)  // run a script, or standard input for -
+  | random(Recipe)               // make up a script, and run it
 
 Options is cli.Cli { command as "COMMAND" }
 
@@ -37,6 +39,12 @@ fn main() -> u8 {
       }
 
       run_script(input.into_text_lossy(), options.seed)
+    }
+    :random(recipe) => {
+      text = random_script.write(recipe, options.seed)
+      if not recipe.script { return run_script(text, options.seed) }
+      Console.print(text)
+      0
     }
   }
 }

@@ -66,3 +66,18 @@ test "nothing is run if the script has a mistake, or can't be read" with scenari
       == CommandResult { exit_code: 2, stderr: "gridpatch: \"x\": no such file or folder\n" }
   })
 }
+
+test "a random run is repeated by its script and seed, and not by another seed" with scenarios {
+  with_tool(() => {
+    outcome = run_command("random --seed 5")
+    expect outcome.exit_code == 0 and outcome.stdout.ends_with("the nodes are in step\n")
+    expect run_command("run - --seed 5", input: run_command("random --seed 5 --script").stdout)
+      == outcome
+    expect run_command("random --seed 6") != outcome
+  })
+}
+
+test "an option that's out of range is refused" with scenarios {
+  option = each("--nodes 0", "--width 0", "--side 0", "--loss 101", "--delay -1")
+  with_tool(() => { expect run_command("random {option}").exit_code == 2 })
+}
