@@ -1,12 +1,12 @@
 // Makes up a script: one edit in each tick on a faulty network, and then the fields that result.
+import cli
 import random { Rng }
 import ./network { Percent }
 
 pub type Positive = Int where it >= 1
-pub type NodeCount = Size where it >= 1
 
 pub data Recipe {
-  nodes: NodeCount = 3,  // how many nodes there are
+  nodes: Positive = 3,   // how many nodes there are
   width: Positive = 16,  // the grid's width
   height: Positive = 8,  // the grid's height
   edits: Size = 12,      // how many edits to try
@@ -17,6 +17,8 @@ pub data Recipe {
   crash: Percent = 2,    // the percent chance that a node crashes in a tick
   script: Bool = false,  // print the script, and don't run it
 }
+
+pub Recipe is cli.Cli
 
 pub fn write(recipe: Recipe, seed: Int) -> Text {
   var rng = random.stream(seed, 1)  // The cluster has the seed's own generator.
