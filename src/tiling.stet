@@ -16,9 +16,7 @@ pub fn Tiling.at<V: Copy>(self, cell: Cell) -> V? {
 
 // Changes the value of each cell in an area, by splitting pieces and then rejoining them.
 pub fn Tiling.update<V: Equal + Copy + Owned>(edit self, area: Rect, change: fn(V) -> V) {
-  // Only a piece that touches the area can be split, or can join one that was.
-  near = remove_touching(edit @pieces, area)
-  @pieces.append(rejoined(split(near, area, change)))
+  update_pieces(edit @pieces, area, change)
 }
 
 // Combines each cell's value with that of the piece that's laid over it, if there is one.
@@ -27,7 +25,7 @@ pub fn Tiling.overlay<V: Equal + Copy + Owned>(
   layer: [Piece<V>],
   combine: fn(V, V) -> V,
 ) {
-  for piece in layer { @update(piece.area, value => combine(value, piece.value)) }
+  overlay_pieces(edit @pieces, copy layer, combine)
 }
 
 // Returns the pieces that a window falls into if only a summary of each value matters.
@@ -41,6 +39,47 @@ pub fn Tiling.view<V, W: Equal + Copy>(self, window: Rect, summary: fn(V) -> W) 
   }
 
   rejoined(visible).sorted_by(piece => (piece.area.top, piece.area.left))
+}
+
+fn update_pieces<V: Equal + Copy + Owned>(
+  edit pieces: List<Piece<V>>,
+  area: Rect,
+  change: fn(V) -> V,
+) {
+  // Only a piece that touches the area can be split, or can join one that was.
+  near = remove_touching(edit pieces, area)
+  pieces.append(rejoined(split(near, area, change)))
+}
+
+// Halves the layer again and again, and gives each half only the pieces near it, so that a large
+// layer doesn't cost a pass over the whole grid for each of its pieces.
+fn overlay_pieces<V: Equal + Copy + Owned>(
+  edit pieces: List<Piece<V>>,
+  take layer: List<Piece<V>>,
+  combine: fn(V, V) -> V,
+) {
+  if layer.is_empty() { return }
+  if layer is [only] {
+    return update_pieces(edit pieces, only.area, value => combine(value, only.value))
+  }
+
+  extent = extent_of(layer)
+  is_wide = extent.width() > extent.height()
+  layer.sort_by_int(piece => if is_wide { piece.area.left } else { piece.area.top })
+  second_half = layer.split_off(layer.size / 2)
+
+  var near = remove_touching(edit pieces, extent)
+  overlay_pieces(edit near, layer, combine)
+  overlay_pieces(edit near, second_half, combine)
+  pieces.append(near)
+}
+
+fn extent_of<V>(pieces: [Piece<V>]) -> Rect {
+  require not pieces.is_empty()
+
+  var extent = pieces[0].area
+  for piece in pieces { extent = extent.stretched_to(piece.area) }
+  extent
 }
 
 fn remove_touching<V>(edit pieces: List<Piece<V>>, area: Rect) -> List<Piece<V>> {

@@ -75,3 +75,21 @@ test "a part that's left below the sweep's row can still join" {
     (area_at(0, 0, 2, 3), :paint(0)),
   ])
 }
+
+test "a layer gives the same pieces as an update for each of its pieces" (
+  below: List<Corners>,
+  above: List<Corners>,
+) {
+  var tiling = Tiling.filled(grid, 0), other = Tiling.filled(grid, 0)
+  for corners in below { tiling.update(corners.area(), color => (color + 1) % 3) }
+  for corners in above { other.update(corners.area(), color => (color + 1) % 3) }
+  layer = other.pieces.filter(piece => piece.value > 0)
+
+  var expected = copy tiling
+  for piece in layer {
+    expected.update(piece.area, color => (color + piece.value) % 3)
+  }
+
+  tiling.overlay(layer, (ours, theirs) => (ours + theirs) % 3)
+  expect Set.of(tiling.pieces) == Set.of(expected.pieces)
+}
