@@ -4,6 +4,13 @@ import ./rect { Cell, Rect }
 pub data Piece<V> { area: Rect, value: V }
 
 pub type Tiling<V> { pub readonly bounds: Rect, pub readonly pieces: List<Piece<V>> }
+  // The pieces cover the grid exactly once, and nothing outside it.
+  claim every cell: Cell { coverage(@pieces, cell) == Int(@bounds.has(cell)) }
+
+// How many of the pieces a cell lies in.
+pub spec fn coverage<V>(pieces: [Piece<V>], cell: Cell) -> Int {
+  pieces.count(piece => piece.area.has(cell))
+}
 
 pub fn Tiling.filled<V>(bounds: Rect, take value: V) -> Tiling<V> {
   Tiling { bounds, pieces: [Piece { area: bounds, value }] }
@@ -46,6 +53,8 @@ fn update_pieces<V: Equal + Copy + Owned>(
   area: Rect,
   change: fn(V) -> V,
 ) {
+  claim every cell: Cell { coverage(pieces, cell) == coverage(old pieces, cell) }
+
   // Only a piece that touches the area can be split, or can join one that was.
   near = remove_touching(edit pieces, area)
   pieces.append(rejoined(split(near, area, change)))
@@ -58,6 +67,8 @@ fn overlay_pieces<V: Equal + Copy + Owned>(
   take layer: List<Piece<V>>,
   combine: fn(V, V) -> V,
 ) {
+  claim every cell: Cell { coverage(pieces, cell) == coverage(old pieces, cell) }
+
   if layer.is_empty() { return }
   if layer is [only] {
     return update_pieces(edit pieces, only.area, value => combine(value, only.value))
@@ -83,8 +94,16 @@ fn extent_of<V>(pieces: [Piece<V>]) -> Rect {
 }
 
 fn remove_touching<V>(edit pieces: List<Piece<V>>, area: Rect) -> List<Piece<V>> {
+  claim every cell: Cell {
+    coverage(pieces, cell) + coverage(result, cell) == coverage(old pieces, cell)
+  }
+
   var removed = List<Piece<V>>(), index = 0
   while index < pieces.size {
+    invariant every cell: Cell {
+      coverage(pieces, cell) + coverage(removed, cell) == coverage(old pieces, cell)
+    }
+
     if pieces[index].area.touches(area) {
       removed.push(pieces.swap_remove(index))
     } else {
@@ -97,14 +116,21 @@ fn remove_touching<V>(edit pieces: List<Piece<V>>, area: Rect) -> List<Piece<V>>
 
 fn add_pieces<V: Copy>(edit pieces: List<Piece<V>>, areas: [Rect], value: V) {
   from value
+  claim every cell: Cell {
+    coverage(pieces, cell) == coverage(old pieces, cell) + areas.count(area => area.has(cell))
+  }
 
   for area in areas { pieces.push(Piece { area, value }) }
 }
 
 // Cuts the pieces along an area's edges, and changes the parts that are inside it.
 fn split<V: Copy>(pieces: [Piece<V>], area: Rect, change: fn(V) -> V) -> List<Piece<V>> {
+  claim every cell: Cell { coverage(result, cell) == coverage(pieces, cell) }
+
   var parts = List<Piece<V>>()
-  for piece in pieces {
+  for at, piece in pieces {
+    invariant every cell: Cell { coverage(parts, cell) == coverage(pieces[..at], cell) }
+
     if piece.area.overlap(area) is some(inside) {
       parts.push(Piece { area: inside, value: change(piece.value) })
       add_pieces(edit parts, piece.area.around(inside), piece.value)
@@ -123,9 +149,16 @@ fn Piece.can_join<V: Equal>(self, other: Piece<V>) -> Bool {
 // Joins pieces until no two can join. It sweeps down the grid, so that each piece is only compared
 // with the open ones, which reach the row that the sweep has come to.
 fn rejoined<V: Equal + Copy>(take pieces: List<Piece<V>>) -> List<Piece<V>> {
+  claim every cell: Cell { coverage(result, cell) == coverage(old pieces, cell) }
+
   pieces.sort_by_int(piece => -piece.area.top)
   var finished = List<Piece<V>>(), open = List<Piece<V>>()
   while pieces.pop() is some(piece) {
+    invariant every cell: Cell {
+      coverage(finished, cell) + coverage(open, cell) + coverage(pieces, cell)
+        == coverage(old pieces, cell)
+    }
+
     unswept = Rect { left: 0, top: piece.area.top, right: Int.max_value(), bottom: Int.max_value() }
     still_open = remove_touching(edit open, unswept)
     finished.append(replace(edit open, still_open))
@@ -137,8 +170,17 @@ fn rejoined<V: Equal + Copy>(take pieces: List<Piece<V>>) -> List<Piece<V>> {
 }
 
 fn add_and_join<V: Equal + Copy>(edit pieces: List<Piece<V>>, take added: Piece<V>) {
+  claim every cell: Cell {
+    coverage(pieces, cell) == coverage(old pieces, cell) + Int((old added).area.has(cell))
+  }
+
   var waiting: List<Piece<V>> = [added]
   while waiting.pop() is some(piece) {
+    invariant every cell: Cell {
+      coverage(pieces, cell) + coverage(waiting, cell)
+        == coverage(old pieces, cell) + Int((old added).area.has(cell))
+    }
+
     if pieces.find_where(other => piece.can_join(other)) is some(index) {
       neighbor = pieces.swap_remove(index)
       add_pieces(edit waiting, piece.area.joined(neighbor.area), piece.value)
