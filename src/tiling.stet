@@ -12,17 +12,40 @@ pub spec fn coverage<V>(pieces: [Piece<V>], cell: Cell) -> Int {
   pieces.count(piece => piece.area.has(cell))
 }
 
+// How many of them give it this value.
+pub spec fn copies<V: Equal>(pieces: [Piece<V>], cell: Cell, value: V) -> Int {
+  pieces.count(piece => piece.area.has(cell) and piece.value == value)
+}
+
+pub spec fn holds<V: Equal>(pieces: [Piece<V>], cell: Cell, value: V) -> Bool {
+  copies(pieces, cell, value) > 0
+}
+
+proof fn copies_cover<V: Equal>(pieces: [Piece<V>], cell: Cell, value: V) {
+  about copies(pieces, cell, value)
+  claim copies(pieces, cell, value) <= coverage(pieces, cell)
+}
+
 pub fn Tiling.filled<V>(bounds: Rect, take value: V) -> Tiling<V> {
   Tiling { bounds, pieces: [Piece { area: bounds, value }] }
 }
 
-pub fn Tiling.at<V: Copy>(self, cell: Cell) -> V? {
+pub fn Tiling.at<V: Equal + Copy>(self, cell: Cell) -> V? {
+  claim (result is not none) == @bounds.has(cell)
+  claim every value: V { (result == value) == holds(@pieces, cell, value) }
+
   index = try @pieces.find_where(piece => piece.area.has(cell))
   @pieces[index].value
 }
 
 // Changes the value of each cell in an area, by splitting pieces and then rejoining them.
 pub fn Tiling.update<V: Equal + Copy + Owned>(edit self, area: Rect, change: fn(V) -> V) {
+  claim every cell: Cell, value: V {
+    if holds(old @pieces, cell, value) {
+      holds(@pieces, cell, if area.has(cell) { change(value) } else { value })
+    }
+  }
+
   update_pieces(edit @pieces, area, change)
 }
 
@@ -32,14 +55,48 @@ pub fn Tiling.overlay<V: Equal + Copy + Owned>(
   layer: [Piece<V>],
   combine: fn(V, V) -> V,
 ) {
+  claim every cell: Cell, ours: V {
+    if holds(old @pieces, cell, ours) and coverage(layer, cell) == 0 { holds(@pieces, cell, ours) }
+  }
+
+  claim every cell: Cell, ours: V, theirs: V {
+    if holds(old @pieces, cell, ours)
+        and coverage(layer, cell) == 1
+        and holds(layer, cell, theirs) {
+      holds(@pieces, cell, combine(ours, theirs))
+    }
+  }
+
   overlay_pieces(edit @pieces, copy layer, combine)
 }
 
 // Returns the pieces that a window falls into if only a summary of each value matters.
 // They're in reading order.
-pub fn Tiling.view<V, W: Equal + Copy>(self, window: Rect, summary: fn(V) -> W) -> List<Piece<W>> {
+pub fn Tiling.view<V: Equal, W: Equal + Copy>(
+  self,
+  window: Rect,
+  summary: fn(V) -> W,
+) -> List<Piece<W>> {
+  claim every cell: Cell {
+    coverage(result, cell) == Int(window.has(cell) and @bounds.has(cell))
+  }
+
+  claim every cell: Cell, value: V {
+    if window.has(cell) and holds(@pieces, cell, value) { holds(result, cell, summary(value)) }
+  }
+
   var visible = List<Piece<W>>()
-  for piece in @pieces {
+  for at, piece in @pieces {
+    invariant every cell: Cell {
+      coverage(visible, cell) == if window.has(cell) { coverage(@pieces[..at], cell) } else { 0 }
+    }
+
+    invariant every cell: Cell, value: V {
+      if window.has(cell) and holds(@pieces[..at], cell, value) {
+        holds(visible, cell, summary(value))
+      }
+    }
+
     if piece.area.overlap(window) is some(area) {
       visible.push(Piece { area, value: summary(piece.value) })
     }
@@ -54,6 +111,11 @@ fn update_pieces<V: Equal + Copy + Owned>(
   change: fn(V) -> V,
 ) {
   claim every cell: Cell { coverage(pieces, cell) == coverage(old pieces, cell) }
+  claim every cell: Cell, value: V {
+    if holds(old pieces, cell, value) {
+      holds(pieces, cell, if area.has(cell) { change(value) } else { value })
+    }
+  }
 
   // Only a piece that touches the area can be split, or can join one that was.
   near = remove_touching(edit pieces, area)
@@ -68,6 +130,19 @@ fn overlay_pieces<V: Equal + Copy + Owned>(
   combine: fn(V, V) -> V,
 ) {
   claim every cell: Cell { coverage(pieces, cell) == coverage(old pieces, cell) }
+  claim every cell: Cell, ours: V {
+    if holds(old pieces, cell, ours) and coverage(old layer, cell) == 0 {
+      holds(pieces, cell, ours)
+    }
+  }
+
+  claim every cell: Cell, ours: V, theirs: V {
+    if holds(old pieces, cell, ours)
+        and coverage(old layer, cell) == 1
+        and holds(old layer, cell, theirs) {
+      holds(pieces, cell, combine(ours, theirs))
+    }
+  }
 
   if layer.is_empty() { return }
   if layer is [only] {
@@ -78,24 +153,65 @@ fn overlay_pieces<V: Equal + Copy + Owned>(
   is_wide = extent.width() > extent.height()
   layer.sort_by_int(piece => if is_wide { piece.area.left } else { piece.area.top })
   second_half = layer.split_off(layer.size / 2)
+  spec first_half = layer
+  prove every cell: Cell {
+    coverage(first_half, cell) + coverage(second_half, cell) == coverage(old layer, cell)
+  }
+
+  prove every cell: Cell, value: V {
+    copies(first_half, cell, value) + copies(second_half, cell, value)
+      == copies(old layer, cell, value)
+  }
 
   var near = remove_touching(edit pieces, extent)
   overlay_pieces(edit near, layer, combine)
+  prove every cell: Cell, ours: V {
+    if holds(old pieces, cell, ours)
+        and coverage(first_half, cell) == 0
+        and coverage(second_half, cell) == 1 {
+      holds(near, cell, ours)
+    }
+  }
+
+  prove every cell: Cell, ours: V, theirs: V {
+    if holds(old pieces, cell, ours)
+        and coverage(first_half, cell) == 1
+        and holds(first_half, cell, theirs) {
+      holds(near, cell, combine(ours, theirs))
+    }
+  }
+
   overlay_pieces(edit near, second_half, combine)
   pieces.append(near)
 }
 
 fn extent_of<V>(pieces: [Piece<V>]) -> Rect {
   require not pieces.is_empty()
+  claim every cell: Cell {
+    if coverage(pieces, cell) > 0 { result.has(cell) }
+  }
 
   var extent = pieces[0].area
-  for piece in pieces { extent = extent.stretched_to(piece.area) }
+  for at, piece in pieces {
+    invariant every done in pieces[..at] { extent.encloses(done.area) }
+
+    extent = extent.stretched_to(piece.area)
+  }
+
   extent
 }
 
-fn remove_touching<V>(edit pieces: List<Piece<V>>, area: Rect) -> List<Piece<V>> {
+fn remove_touching<V: Equal>(edit pieces: List<Piece<V>>, area: Rect) -> List<Piece<V>> {
   claim every cell: Cell {
     coverage(pieces, cell) + coverage(result, cell) == coverage(old pieces, cell)
+  }
+
+  claim every cell: Cell, value: V {
+    copies(pieces, cell, value) + copies(result, cell, value) == copies(old pieces, cell, value)
+  }
+
+  claim every cell: Cell {
+    if area.has(cell) { coverage(pieces, cell) == 0 }
   }
 
   var removed = List<Piece<V>>(), index = 0
@@ -103,6 +219,12 @@ fn remove_touching<V>(edit pieces: List<Piece<V>>, area: Rect) -> List<Piece<V>>
     invariant every cell: Cell {
       coverage(pieces, cell) + coverage(removed, cell) == coverage(old pieces, cell)
     }
+
+    invariant every cell: Cell, value: V {
+      copies(pieces, cell, value) + copies(removed, cell, value) == copies(old pieces, cell, value)
+    }
+
+    invariant every done in 0..index { not pieces[done].area.touches(area) }
 
     if pieces[index].area.touches(area) {
       removed.push(pieces.swap_remove(index))
@@ -114,22 +236,38 @@ fn remove_touching<V>(edit pieces: List<Piece<V>>, area: Rect) -> List<Piece<V>>
   removed
 }
 
-fn add_pieces<V: Copy>(edit pieces: List<Piece<V>>, areas: [Rect], value: V) {
+fn add_pieces<V: Equal + Copy>(edit pieces: List<Piece<V>>, areas: [Rect], value: V) {
   from value
   claim every cell: Cell {
     coverage(pieces, cell) == coverage(old pieces, cell) + areas.count(area => area.has(cell))
+  }
+
+  claim every cell: Cell, other: V {
+    copies(pieces, cell, other)
+      == copies(old pieces, cell, other)
+        + if other == value { areas.count(area => area.has(cell)) } else { 0 }
   }
 
   for area in areas { pieces.push(Piece { area, value }) }
 }
 
 // Cuts the pieces along an area's edges, and changes the parts that are inside it.
-fn split<V: Copy>(pieces: [Piece<V>], area: Rect, change: fn(V) -> V) -> List<Piece<V>> {
+fn split<V: Equal + Copy>(pieces: [Piece<V>], area: Rect, change: fn(V) -> V) -> List<Piece<V>> {
   claim every cell: Cell { coverage(result, cell) == coverage(pieces, cell) }
+  claim every cell: Cell, value: V {
+    if holds(pieces, cell, value) {
+      holds(result, cell, if area.has(cell) { change(value) } else { value })
+    }
+  }
 
   var parts = List<Piece<V>>()
   for at, piece in pieces {
     invariant every cell: Cell { coverage(parts, cell) == coverage(pieces[..at], cell) }
+    invariant every cell: Cell, value: V {
+      if holds(pieces[..at], cell, value) {
+        holds(parts, cell, if area.has(cell) { change(value) } else { value })
+      }
+    }
 
     if piece.area.overlap(area) is some(inside) {
       parts.push(Piece { area: inside, value: change(piece.value) })
@@ -150,6 +288,9 @@ fn Piece.can_join<V: Equal>(self, other: Piece<V>) -> Bool {
 // with the open ones, which reach the row that the sweep has come to.
 fn rejoined<V: Equal + Copy>(take pieces: List<Piece<V>>) -> List<Piece<V>> {
   claim every cell: Cell { coverage(result, cell) == coverage(old pieces, cell) }
+  claim every cell: Cell, value: V {
+    copies(result, cell, value) == copies(old pieces, cell, value)
+  }
 
   pieces.sort_by_int(piece => -piece.area.top)
   var finished = List<Piece<V>>(), open = List<Piece<V>>()
@@ -157,6 +298,11 @@ fn rejoined<V: Equal + Copy>(take pieces: List<Piece<V>>) -> List<Piece<V>> {
     invariant every cell: Cell {
       coverage(finished, cell) + coverage(open, cell) + coverage(pieces, cell)
         == coverage(old pieces, cell)
+    }
+
+    invariant every cell: Cell, value: V {
+      copies(finished, cell, value) + copies(open, cell, value) + copies(pieces, cell, value)
+        == copies(old pieces, cell, value)
     }
 
     unswept = Rect { left: 0, top: piece.area.top, right: Int.max_value(), bottom: Int.max_value() }
@@ -174,11 +320,21 @@ fn add_and_join<V: Equal + Copy>(edit pieces: List<Piece<V>>, take added: Piece<
     coverage(pieces, cell) == coverage(old pieces, cell) + Int((old added).area.has(cell))
   }
 
+  claim every cell: Cell, value: V {
+    copies(pieces, cell, value)
+      == copies(old pieces, cell, value) + copies([old added], cell, value)
+  }
+
   var waiting: List<Piece<V>> = [added]
   while waiting.pop() is some(piece) {
     invariant every cell: Cell {
       coverage(pieces, cell) + coverage(waiting, cell)
         == coverage(old pieces, cell) + Int((old added).area.has(cell))
+    }
+
+    invariant every cell: Cell, value: V {
+      copies(pieces, cell, value) + copies(waiting, cell, value)
+        == copies(old pieces, cell, value) + copies([old added], cell, value)
     }
 
     if pieces.find_where(other => piece.can_join(other)) is some(index) {
