@@ -26,6 +26,8 @@ pub type Action =
 pub fn History.new(value: Int) -> History { replaced(version.start, value) }
 
 fn replaced(stamp: Stamp, value: i128) -> History {
+  claim result.values() == [value]
+
   with_one_head(stamp, [Alternative { origin: stamp, base: value }])
 }
 
@@ -36,6 +38,8 @@ fn with_one_head(stamp: Stamp, take alternatives: List<Alternative>) -> History 
 // Returns one alternative for each replacement that a head rests on, oldest first. Where heads rest
 // on the same one, their adjustments are pooled, and one that they share counts once.
 pub fn History.alternatives(self) -> List<Alternative> {
+  claim if @heads is [head] and head.alternatives is [only] { result == [only] }
+
   var pooled = List<Alternative>()
   for head in @heads {
     for alternative in head.alternatives {
@@ -55,6 +59,8 @@ pub fn History.alternatives(self) -> List<Alternative> {
 
 // Returns the cell's value, followed by each different value that it might have instead.
 pub fn History.values(self) -> List<i128> {
+  claim if @alternatives() is [only] { result == [only.value()] }
+
   var values = List<i128>()
   for alternative in @alternatives() { values.push_unique(alternative.value()) }
   values
@@ -66,6 +72,19 @@ pub fn History.is_news_to(self, seen: Seen) -> Bool { @heads.any(head => not see
 
 // Returns the history after an edit by someone who has seen all of this one.
 pub fn History.after(self, stamp: Stamp, action: Action) -> History {
+  claim if action is :set(value) and result.values() returns values { values == [i128(value)] }
+
+  // Settling ends a dispute with the value that was chosen, and does nothing else.
+  claim if action is :settle(value) and @is_disputed() and result.values() returns values {
+    values == [i128(value)]
+  }
+
+  claim if action is :pick(index) and @is_disputed() and result.values() returns values {
+    if index < @values().size { values == [@values()[index]] } else { result == self }
+  }
+
+  claim if action is :settle(_) | :pick(_) and not @is_disputed() { result == self }
+
   match action {
     :set(value) => replaced(stamp, value)
     :add(amount) => @adjusted(Adjustment { stamp, amount })
@@ -84,6 +103,15 @@ fn History.adjusted(self, adjustment: Adjustment) -> History {
 // Merges two nodes' histories of one cell. A node that has seen an edit, and no longer has its
 // head, knows of a later edit that took its place. That's the only reason to drop a head.
 pub fn merged(ours: History, we_saw: Seen, theirs: History, they_saw: Seen) -> History {
+  // No edit is dropped by a node that hadn't seen it, and none is made up.
+  claim every head in ours.heads { they_saw.has(head.stamp) or result.heads.has(head) }
+  claim every head in theirs.heads { we_saw.has(head.stamp) or result.heads.has(head) }
+  claim every head in ours.heads {
+    if theirs.heads.has(head) { result.heads.has(head) }
+  }
+
+  claim every head in result.heads { ours.heads.has(head) or theirs.heads.has(head) }
+
   kept = ours.heads.filter(head => not they_saw.has(head.stamp) or theirs.heads.has(head))
   learned = theirs.heads.filter(head => not we_saw.has(head.stamp))
   History { heads: (kept + learned).sorted_by(head => head.stamp) }

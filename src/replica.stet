@@ -1,8 +1,8 @@
 // One node's copy of the fields, and the patches that bring another copy up to date.
 import ./history { Action, History }
-import ./rect { Rect }
-import ./tiling { Piece, Tiling }
-import ./version { NodeId, Seen }
+import ./rect { Cell, Rect }
+import ./tiling { Piece, Tiling, coverage, holds }
+import ./version { NodeId, Seen, Stamp }
 
 // A field's position in the list of all fields.
 pub type FieldId = Size
@@ -30,8 +30,32 @@ pub fn Replica.new(node: NodeId, grid: Rect, first_values: [Int]) -> Replica {
   }
 }
 
+// Says whether this is the cell's history. Each cell of the grid has exactly one.
+pub spec fn Replica.has(self, field: FieldId, cell: Cell, value: History) -> Bool {
+  field < @fields.size and holds(@fields[field].pieces, cell, value)
+}
+
 pub fn Replica.make(edit self, change: Edit) {
   require change.field < @fields.size
+
+  // Each cell of the area changes as it would alone.
+  claim every cell: Cell, before: History {
+    if change.area.has(cell) and (old self).has(change.field, cell, before) {
+      @has(
+        change.field,
+        cell,
+        before.after(Stamp { time: @seen.time_of(@node), node: @node }, change.action),
+      )
+    }
+  }
+
+  // No other cell changes, so settling one part of a disputed area leaves the rest disputed.
+  claim every field: FieldId, cell: Cell, before: History {
+    if (field != change.field or not change.area.has(cell))
+        and (old self).has(field, cell, before) {
+      @has(field, cell, before)
+    }
+  }
 
   stamp = @seen.stamp_next(@node)
   @fields[change.field].update(change.area, before => before.after(stamp, change.action))
@@ -39,6 +63,19 @@ pub fn Replica.make(edit self, change: Edit) {
 
 // Returns none if the peer lacks nothing. No log is needed, since the pieces say what's new.
 pub fn Replica.patch_for(self, peer: Seen) -> Patch? {
+  claim (result is none) == peer.has_all(@seen)
+
+  // It has just the cells that have news for the peer, each of them once.
+  claim if result is some(patch) {
+    patch.fields.size == @fields.size and every field in 0..@fields.size {
+      every cell: Cell, value: History {
+        coverage(patch.fields[field], cell) <= 1
+          and holds(patch.fields[field], cell, value)
+            == (@has(field, cell, value) and value.is_news_to(peer))
+      }
+    }
+  }
+
   if peer.has_all(@seen) { return none }
 
   fields = @fields.map(field => field.pieces.filter(piece => piece.value.is_news_to(peer)))
@@ -47,6 +84,26 @@ pub fn Replica.patch_for(self, peer: Seen) -> Patch? {
 
 pub fn Replica.merge(edit self, patch: Patch) -> Receipt {
   require patch.fields.size == @fields.size
+  claim (result is :merged)
+    == ((old @seen).has_all(patch.since) and not (old @seen).has_all(patch.seen))
+  claim result is :merged or self == old self
+
+  // Each cell of the patch merges as it would alone.
+  claim every field: FieldId, cell: Cell, ours: History, theirs: History {
+    if result is :merged
+        and (old self).has(field, cell, ours)
+        and coverage(patch.fields[field], cell) == 1
+        and holds(patch.fields[field], cell, theirs) {
+      @has(field, cell, history.merged(ours, old @seen, theirs, patch.seen))
+    }
+  }
+
+  // No other cell changes.
+  claim every field: FieldId, cell: Cell, ours: History {
+    if (old self).has(field, cell, ours) and coverage(patch.fields[field], cell) == 0 {
+      @has(field, cell, ours)
+    }
+  }
 
   if @seen.has_all(patch.seen) { return :nothing_new }
   if not @seen.has_all(patch.since) { return :early }
