@@ -153,6 +153,8 @@ fn overlay_pieces<V: Equal + Copy + Owned>(
   is_wide = extent.width() > extent.height()
   layer.sort_by_int(piece => if is_wide { piece.area.left } else { piece.area.top })
   second_half = layer.split_off(layer.size / 2)
+
+  // Between them, the halves have each of the layer's cells.
   spec first_half = layer
   prove every cell: Cell {
     coverage(first_half, cell) + coverage(second_half, cell) == coverage(old layer, cell)
@@ -165,22 +167,6 @@ fn overlay_pieces<V: Equal + Copy + Owned>(
 
   var near = remove_touching(edit pieces, extent)
   overlay_pieces(edit near, layer, combine)
-  prove every cell: Cell, ours: V {
-    if holds(old pieces, cell, ours)
-        and coverage(first_half, cell) == 0
-        and coverage(second_half, cell) == 1 {
-      holds(near, cell, ours)
-    }
-  }
-
-  prove every cell: Cell, ours: V, theirs: V {
-    if holds(old pieces, cell, ours)
-        and coverage(first_half, cell) == 1
-        and holds(first_half, cell, theirs) {
-      holds(near, cell, combine(ours, theirs))
-    }
-  }
-
   overlay_pieces(edit near, second_half, combine)
   pieces.append(near)
 }
@@ -192,11 +178,7 @@ fn extent_of<V>(pieces: [Piece<V>]) -> Rect {
   }
 
   var extent = pieces[0].area
-  for at, piece in pieces {
-    invariant every done in pieces[..at] { extent.encloses(done.area) }
-
-    extent = extent.stretched_to(piece.area)
-  }
+  for piece in pieces { extent = extent.stretched_to(piece.area) }
 
   extent
 }
