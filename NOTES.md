@@ -16,3 +16,15 @@ SPEC.md leaves these open. Each has the answer that the program gives today.
 5. Nodes that have heard of the same edits hold the same pieces, however messages were lost, repeated or reordered.
 6. A crash never loses an edit that was made.
 7. Neighboring cells with one history share a piece, so the cost follows the edits and not the size of the grid.
+
+## Other rules
+- Of two replacements, the older is the one with the lower logical time, which `pieces` prints as in `ann@3`. In a tie, it's the one whose node is listed first.
+- Settling is a replacement, so it can clash with an edit that its author hadn't seen.
+- `pick` leaves a cell disputed if it has fewer values than the number that was picked.
+- Adjusting by 0, or setting a cell to the value that it has, is still an edit and can clash.
+- A line that edits, prints or sends at a node that's down is skipped. The output says so, and the exit code is still 0.
+- A node saves at each of its own edits, at every fourth tick and at the end of `sync`. A crash loses what it has heard since, even by `send`, until it hears that again.
+- A node that crashes by chance restarts after 1 to 5 ticks. One that a script crashes stays down until `restart` or `sync`.
+- A new `split` takes the place of the last one. `send` ignores splits and faults.
+- Numbers in a script have to fit in 64 bits, and their sums are exact beyond that.
+- If any ticks have passed, the last line counts the messages and crashes, and says whether the nodes are in step: all up, and having seen the same edits.

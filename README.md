@@ -1,3 +1,72 @@
 # gridpatch
 
-Replicas of large gridded fields that merge rectangular edits. SPEC.md has the brief, and NOTES.md the rules.
+Several people correct the same large gridded fields, such as terrain height and land cover, on separate machines. An edit sets or adjusts a rectangle. Each node keeps a field as rectangular pieces whose cells share one edit history, so it finds exactly which cells are disputed without keeping a version for every cell. This command runs such nodes on a simulated network that loses, repeats and reorders messages, and crashes them.
+
+    stet build
+    tmp/main run examples/ridge.txt      # run a script, or - for standard input
+    tmp/main random --seed 7 --nodes 4   # make up a script and run it
+    tmp/main random --seed 7 --script    # print a made-up script
+    tmp/main random --help               # sizes and fault rates
+
+The same script and `--seed` always give the same run. The first example's output begins:
+
+    height at bob, 0,0 10x5: 6 of 50 cells disputed
+      120  120  120  120  120  120  100  100  100  100
+      120  120  120  125  125  125  105  105  100  100
+      120  120  120  125  125  125* 105* 105*  80   80
+      100  100  100  105  105  105* 105* 105*  80   80
+      100  100  100  100  100   80   80   80   80   80
+      disputed 5,2 1x1: 125 or 80
+      disputed 6,2 2x1: 105 or 80
+      disputed 5,3 3x1: 105 or 80
+
+It exits with 1 for a mistake in a script, of which nothing is then run, and with 2 for a wrong option or a file that can't be read.
+
+## Scripts
+A script begins with its grid, its nodes, and one or more fields with the value that their cells start at. `#` starts a comment.
+
+    grid 10x5
+    nodes ann bob cy
+    field height 100
+
+An AREA is written `3,1 5x2`: the column and row of its top left cell, counted from 0, and then its width and height.
+
+| Line | What it does |
+|-|-|
+| `ann: set FIELD AREA N` | Replaces each cell's value. If that clashes with an edit that ann hadn't seen, the cell is disputed. |
+| `ann: add FIELD AREA N` | Adjusts each cell's value. Concurrent adjustments add together. |
+| `ann: settle FIELD AREA N` | Sets just the cells that ann sees as disputed. |
+| `ann: pick FIELD AREA N` | Settles each disputed cell on the Nth of its own values, as `show` lists them. |
+| `ann: show FIELD [AREA]` | Prints values and disputed rectangles. Up to 40x40 cells are drawn, and more are listed as rectangles. |
+| `ann: pieces FIELD [AREA]` | Prints each piece, with the edits behind its values. |
+| `ann: send bob` | Gives bob all that ann knows, at once. |
+| `ann: crash`, `ann: restart` | Stops a node, and starts it from what it had saved. |
+| `faults loss=30 repeat=20 delay=3 crash=5` | Sets the percentages of messages lost and repeated, the most ticks that one is late by, and each node's percent chance of crashing in a tick. Any that's left out is 0. |
+| `split ann bob`, `heal` | Cuts these nodes off from the rest, and joins them again. |
+| `run TICKS` | Lets the nodes talk over the network. |
+| `sync` | Restarts every node, heals the network, and runs without faults until all have saved every edit. |
+
+## How it works
+- **A cell** (src/history.stet) keeps its latest edits, each with what the cell held for its author. Merging drops one only if the other side has seen it and moved on.
+- **A field** (src/tiling.stet) is cut along each edit's edges, and neighbors with equal histories are rejoined.
+- **A node** (src/replica.stet, src/node.stet) sends its version vector to one peer in each tick, and gets back a patch of the pieces that are news to it. It saves an edit before anyone can hear of it, and refuses a patch that builds on something it lost in a crash.
+- **The simulation** is in src/network.stet and src/cluster.stet. Storage is simulated too, and a save is all or nothing. No file is written.
+
+Cost follows the pieces and not the cells. On a 43200x21600 grid with three nodes, 10,000 random edits of up to 500x500 took about 5 seconds and 35 MB. A piece lists every adjustment since it was last replaced, so deep overlaps cost more: 1,000 adjustments of up to 10000x10000, with no replacement, made 120,000 pieces and took 22 seconds and 1 GB.
+
+## What's proved
+These hold for all inputs, of calls that return.
+- A field's pieces always cover its grid exactly once, and nothing outside it.
+- An edit gives each cell of its area the history that the one-cell rule gives, and changes no other cell. A patch that's merged does the same for its cells, and one that's refused changes nothing.
+- A patch holds just the cells with a latest edit that the peer hasn't seen, each of them once.
+- Settling leaves each disputed cell of its area with just the chosen value, and changes no other cell. So the rest of a disputed area stays disputed.
+- Merging a cell never drops a latest edit that the other node hasn't seen, and never makes one up.
+- The rectangles that reports are written from cover their window exactly once, and give each cell its own values.
+
+## What's only tested
+- That the one-cell rules come to the right values and disputes over a whole run, with each adjustment counted once. Every cell is compared with a model that keeps a full log for each cell, while messages are lost, repeated and reordered, and nodes crash.
+- That nodes end up with the same pieces, that no two pieces which could join are left apart, and that rejoining and `sync` come to an end.
+- That a crash loses no edit.
+- Reading scripts, the simulated network, and the text of reports.
+
+At run time, a restart checks that each saved patch merges again.
