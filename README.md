@@ -52,14 +52,14 @@ An AREA is written `3,1 5x2`: the column and row of its top left cell, counted f
 - **A node** (src/replica.stet, src/node.stet) sends its version vector to one peer in each tick, and gets back a patch of the pieces that are news to it. It saves an edit before anyone can hear of it, and refuses a patch that builds on something it lost in a crash.
 - **The simulation** is in src/network.stet and src/cluster.stet. Storage is simulated too, and a save is all or nothing. No file is written.
 
-Cost follows the pieces and not the cells. On a 43200x21600 grid with three nodes, 10,000 random edits of up to 500x500 took about 5 seconds and 35 MB. A piece lists every adjustment since it was last replaced, so deep overlaps cost more: 1,000 adjustments of up to 10000x10000, with no replacement, made 120,000 pieces and took 22 seconds and 1 GB.
+Cost follows the pieces and not the cells. On a 43200x21600 grid with three nodes, 10,000 random edits of up to 500x500 took about 5 seconds and 35 MB. A piece lists every adjustment since it was last replaced, so deep overlaps cost more: 1,000 adjustments of up to 10000x10000, with no replacement, made 120,000 pieces and took 22 seconds and 1 GB. Every node has its own copy in memory, and there's no limit on the number of nodes or edits but that.
 
 ## What's proved
 These hold for all inputs, of calls that return.
 - A field's pieces always cover its grid exactly once, and nothing outside it.
 - An edit gives each cell of its area the history that the one-cell rule gives, and changes no other cell. A patch that's merged does the same for its cells, and one that's refused changes nothing.
 - A patch holds just the cells with a latest edit that the peer hasn't seen, each of them once.
-- Settling leaves each disputed cell of its area with just the chosen value, and changes no other cell. So the rest of a disputed area stays disputed.
+- Settling leaves each disputed cell of its area with just the chosen value, unless `pick` names one that the cell lacks, and changes no other cell. So the rest of a disputed area stays disputed. Telling which cells are disputed is only tested.
 - Merging a cell never drops a latest edit that the other node hasn't seen, and never makes one up.
 - The rectangles that reports are written from cover their window exactly once, and give each cell its own values.
 

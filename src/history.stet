@@ -68,7 +68,11 @@ pub fn History.values(self) -> List<i128> {
 
 pub fn History.is_disputed(self) -> Bool { @values().size > 1 }
 
-pub fn History.is_news_to(self, seen: Seen) -> Bool { @heads.any(head => not seen.has(head.stamp)) }
+pub fn History.is_news_to(self, seen: Seen) -> Bool {
+  claim result == any head in @heads { head.stamp.time > seen.time_of(head.stamp.node) }
+
+  @heads.any(head => not seen.has(head.stamp))
+}
 
 // Returns the history after an edit by someone who has seen all of this one.
 pub fn History.after(self, stamp: Stamp, action: Action) -> History {

@@ -64,6 +64,7 @@ pub fn Replica.make(edit self, change: Edit) {
 // Returns none if the peer lacks nothing. No log is needed, since the pieces say what's new.
 pub fn Replica.patch_for(self, peer: Seen) -> Patch? {
   claim (result is none) == peer.has_all(@seen)
+  claim if result is some(patch) { patch.since == peer and patch.seen == @seen }
 
   // It has just the cells that have news for the peer, each of them once.
   claim if result is some(patch) {
