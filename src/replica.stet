@@ -20,9 +20,15 @@ pub type Replica {
   pub readonly seen: Seen,
   pub readonly fields: List<Tiling<History>>,
 }
+  claim every method { @node == old @node and @fields.size == old @fields.size }
 
 // Every node has to start with the same grid and the same value for each field.
 pub fn Replica.new(node: NodeId, grid: Rect, first_values: [Int]) -> Replica {
+  claim result.node == node and result.seen == Seen() and result.fields.size == first_values.size
+  claim every field, value in first_values {
+    every cell: Cell { result.has(field, cell, History(value)) == grid.has(cell) }
+  }
+
   Replica {
     node,
     seen: Seen(),
@@ -35,17 +41,27 @@ pub spec fn Replica.has(self, field: FieldId, cell: Cell, value: History) -> Boo
   field < @fields.size and holds(@fields[field].pieces, cell, value)
 }
 
+// The stamp of this node's latest edit.
+pub spec fn Replica.last_stamp(self) -> Stamp { Stamp { time: @seen.time_of(@node), node: @node } }
+
 pub fn Replica.make(edit self, change: Edit) {
   require change.field < @fields.size
+
+  // The edit's stamp is new, and is later than every one that the node had seen.
+  claim not (old @seen).has(@last_stamp())
+  claim every stamp: Stamp {
+    if (old @seen).has(stamp) { @seen.has(stamp) and stamp.time < @last_stamp().time }
+  }
+
+  // No other node's edit comes to count as seen.
+  claim every other: NodeId {
+    other == @node or @seen.time_of(other) == (old @seen).time_of(other)
+  }
 
   // Each cell of the area changes as it would alone.
   claim every cell: Cell, before: History {
     if change.area.has(cell) and (old self).has(change.field, cell, before) {
-      @has(
-        change.field,
-        cell,
-        before.after(Stamp { time: @seen.time_of(@node), node: @node }, change.action),
-      )
+      @has(change.field, cell, before.after(@last_stamp(), change.action))
     }
   }
 
@@ -88,6 +104,14 @@ pub fn Replica.merge(edit self, patch: Patch) -> Receipt {
   claim (result is :merged)
     == ((old @seen).has_all(patch.since) and not (old @seen).has_all(patch.seen))
   claim result is :merged or self == old self
+
+  // The node has then seen the edits that it had and the patch's, and no others. So the same
+  // patch, or an older one, is never merged again.
+  claim (result is :nothing_new) == (old @seen).has_all(patch.seen)
+  claim result is :early or @seen.has_all(patch.seen)
+  claim every stamp: Stamp {
+    @seen.has(stamp) == ((old @seen).has(stamp) or (result is :merged and patch.seen.has(stamp)))
+  }
 
   // Each cell of the patch merges as it would alone.
   claim every field: FieldId, cell: Cell, ours: History, theirs: History {

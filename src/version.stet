@@ -15,7 +15,11 @@ pub const start = Stamp { time: 0, node: 0 }
 // For each node, the time up to which all of its edits have been seen.
 pub type Seen { pub readonly times: List<Time> }
 
-pub fn Seen.new() -> Seen { Seen { times: [] } }
+pub fn Seen.new() -> Seen {
+  claim every stamp: Stamp { result.has(stamp) == (stamp.time == 0) }
+
+  Seen { times: [] }
+}
 
 // The list ends at the last node that's been heard from.
 pub fn Seen.time_of(self, node: NodeId) -> Time {
@@ -25,6 +29,12 @@ pub fn Seen.time_of(self, node: NodeId) -> Time {
 pub fn Seen.has(self, stamp: Stamp) -> Bool { stamp.time <= @time_of(stamp.node) }
 
 pub fn Seen.has_all(self, other: Seen) -> Bool {
+  claim every stamp: Stamp {
+    if result and other.has(stamp) { @has(stamp) }
+  }
+
+  claim result or any node, time in other.times { not @has(Stamp { time, node }) }
+
   every node, time in other.times { time <= @time_of(node) }
 }
 
@@ -37,7 +47,11 @@ pub fn Seen.union(self, other: Seen) -> Seen {
 
 // Names a new edit by this node, and counts it as seen.
 pub fn Seen.stamp_next(edit self, node: NodeId) -> Stamp {
-  claim result.node == node and @has(result)
+  claim result.node == node and @has(result) and result.time == @time_of(node)
+  claim every other: NodeId {
+    other == node or @time_of(other) == (old self).time_of(other)
+  }
+
   claim every stamp: Stamp {
     if (old self).has(stamp) { @has(stamp) and stamp.time < result.time }
   }
