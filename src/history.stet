@@ -17,6 +17,15 @@ pub data Head { stamp: Stamp, alternatives: List<Alternative> }
 // pieces and patches can share it.
 pub type History { pub readonly heads: List<Frozen<Head>> }
 
+pub spec fn History.is_in_order(self) -> Bool {
+  @heads.strictly_sorted((a, b) => a.stamp < b.stamp)
+}
+
+// Says whether a node that has seen these edits could have this history.
+pub spec fn History.fits(self, seen: Seen) -> Bool {
+  @is_in_order() and every head in @heads { seen.has(head.stamp) }
+}
+
 pub type Action =
   | set(Int)
   | add(Int)
@@ -89,6 +98,10 @@ pub fn History.after(self, stamp: Stamp, action: Action) -> History {
 
   claim if action is :settle(_) | :pick(_) and not @is_disputed() { result == self }
 
+  // Any other edit takes the place of all the heads.
+  claim (action is :settle(_) | :pick(_) and result == self)
+    or (result.heads is [head] and head.stamp == stamp)
+
   match action {
     :set(value) => replaced(stamp, value)
     :add(amount) => @adjusted(Adjustment { stamp, amount })
@@ -115,6 +128,12 @@ pub fn merged(ours: History, we_saw: Seen, theirs: History, they_saw: Seen) -> H
   }
 
   claim every head in result.heads { ours.heads.has(head) or theirs.heads.has(head) }
+
+  // A head that either node has seen and replaced is dropped.
+  claim every head in result.heads { ours.heads.has(head) or not we_saw.has(head.stamp) }
+  claim every head in result.heads { theirs.heads.has(head) or not they_saw.has(head.stamp) }
+
+  claim if ours.fits(we_saw) and theirs.fits(they_saw) { result.is_in_order() }
 
   kept = ours.heads.filter(head => not they_saw.has(head.stamp) or theirs.heads.has(head))
   learned = theirs.heads.filter(head => not we_saw.has(head.stamp))
