@@ -1,13 +1,7 @@
 // The rules for one cell. Nothing here knows about rectangles: a piece is just many cells whose
 // histories are equal.
+import ./pooling { Adjustment, Alternative, is_plain_replacement, is_pool_of, pool }
 import ./version { Seen, Stamp }
-
-pub data Adjustment { stamp: Stamp, amount: Int }
-
-// One thing that a cell might hold: a replacement, and the adjustments that were made on top of it.
-pub data Alternative { origin: Stamp, base: i128, adjustments: List<Adjustment> = [] }
-
-pub fn Alternative.value(self) -> i128 { @base + @adjustments.sum(each => i128(each.amount)) }
 
 // What a cell held for an edit's author, just after that edit.
 pub data Head { stamp: Stamp, alternatives: List<Alternative> }
@@ -24,6 +18,10 @@ pub spec fn History.is_in_order(self) -> Bool {
 // Says whether a node that has seen these edits could have this history.
 pub spec fn History.fits(self, seen: Seen) -> Bool {
   @is_in_order() and every head in @heads { seen.has(head.stamp) }
+}
+
+pub spec fn offered_by(heads: [Frozen<Head>]) -> [Alternative] {
+  heads.flat_map(head => head.alternatives)
 }
 
 pub type Action =
@@ -49,33 +47,64 @@ fn with_one_head(stamp: Stamp, take alternatives: List<Alternative>) -> History 
 pub fn History.alternatives(self) -> List<Alternative> {
   claim if @heads is [head] and head.alternatives is [only] { result == [only] }
 
+  claim result.strictly_sorted((a, b) => a.origin < b.origin)
+  claim is_pool_of(result, offered_by(@heads))
+
   var pooled = List<Alternative>()
-  for head in @heads {
-    for alternative in head.alternatives {
-      if pooled.find_where(other => other.origin == alternative.origin) is some(index) {
-        edit adjustments = pooled[index].adjustments
-        adjustments.extend(alternative.adjustments)
-        adjustments.sort_by(adjustment => adjustment.stamp)
-        adjustments.dedup()
-      } else {
-        pooled.push(alternative)
-      }
+  for at, head in @heads {
+    invariant is_pool_of(pooled, offered_by(@heads[..at]))
+
+    for index, each in head.alternatives {
+      spec done = offered_by(@heads[..at]) + head.alternatives[..index]
+
+      invariant is_pool_of(pooled, done)
+
+      pool(edit pooled, each)
     }
   }
 
-  pooled.sorted_by(alternative => alternative.origin)
+  pooled.sorted_by(each => each.origin)
 }
 
 // Returns the cell's value, followed by each different value that it might have instead.
 pub fn History.values(self) -> List<i128> {
   claim if @alternatives() is [only] { result == [only.value()] }
+  claim @alternatives() returns _
+  claim result == without_repeats(@alternatives().map(each => each.total()))
+
+  // A replacement is among them, whatever it clashes with.
+  claim every origin: Stamp, value: i128 {
+    if is_plain_replacement(offered_by(@heads), origin, value) { result.has(value) }
+  }
 
   var values = List<i128>()
   for alternative in @alternatives() { values.push_unique(alternative.value()) }
   values
 }
 
-pub fn History.is_disputed(self) -> Bool { @values().size > 1 }
+// The first of each number, in the order that they come.
+pub spec fn without_repeats(numbers: [Int]) -> [Int] {
+  claim every number in numbers { result.has(number) }
+  claim every number in result { numbers.has(number) }
+  claim result.all_distinct(number => number) and result.first() == numbers.first()
+
+  last = numbers.last() else return []
+  earlier = without_repeats(numbers[..numbers.size - 1])
+  if earlier.has(last) { earlier } else { earlier + [last] }
+}
+
+pub fn History.is_disputed(self) -> Bool {
+  claim result == any one in @alternatives() {
+    any other in @alternatives() { one.total() != other.total() }
+  }
+
+  // So it's disputed if a replacement clashes with anything that comes to another number.
+  claim every origin: Stamp, value: i128 {
+    if is_plain_replacement(offered_by(@heads), origin, value) { result == (@values() != [value]) }
+  }
+
+  @values().size > 1
+}
 
 pub fn History.is_news_to(self, seen: Seen) -> Bool {
   claim result == any head in @heads { head.stamp.time > seen.time_of(head.stamp.node) }

@@ -1,5 +1,6 @@
 // Writes out a field's values, its disputed rectangles and its pieces.
-import ./history { Alternative, History }
+import ./history { History }
+import ./pooling { Alternative }
 import ./rect { Rect }
 import ./tiling { Piece, Tiling }
 import ./version { Stamp }

@@ -1,0 +1,88 @@
+// The things that a cell might hold, and how concurrent adjustments of one of them add together.
+import ./version { Stamp }
+
+pub data Adjustment { stamp: Stamp, amount: Int }
+
+pub Adjustment is Ordered
+
+// One thing that a cell might hold: a replacement, and the adjustments that were made on top of it.
+pub data Alternative { origin: Stamp, base: i128, adjustments: List<Adjustment> = [] }
+
+pub spec fn Alternative.total(self) -> Int { @base + @adjustments.sum(each => each.amount) }
+
+pub fn Alternative.value(self) -> i128 {
+  claim result == @total()
+
+  @base + @adjustments.sum(each => i128(each.amount))
+}
+
+// Says whether one of the alternatives rests on this replacement.
+pub spec fn rests_on(alternatives: [Alternative], origin: Stamp) -> Bool {
+  any each in alternatives { each.origin == origin }
+}
+
+pub spec fn has_base(alternatives: [Alternative], origin: Stamp, base: i128) -> Bool {
+  any each in alternatives { each.origin == origin and each.base == base }
+}
+
+pub spec fn has_adjustment(
+  alternatives: [Alternative],
+  origin: Stamp,
+  adjustment: Adjustment,
+) -> Bool {
+  any each in alternatives { each.origin == origin and each.adjustments.has(adjustment) }
+}
+
+pub spec fn counts_once(alternatives: [Alternative]) -> Bool {
+  every each in alternatives { each.adjustments.all_distinct(adjustment => adjustment) }
+}
+
+// Says whether the alternatives include this replacement, and none makes anything else of it.
+pub spec fn is_plain_replacement(alternatives: [Alternative], origin: Stamp, base: i128) -> Bool {
+  rests_on(alternatives, origin) and every each in alternatives {
+    each.origin != origin or each == Alternative { origin, base }
+  }
+}
+
+// A pool has one alternative for each replacement that its sources rest on. That has every
+// adjustment which any of them made to the replacement, each of them once, and no other.
+pub spec fn is_pool_of(pooled: [Alternative], sources: [Alternative]) -> Bool {
+  pooled.all_distinct(each => each.origin)
+    and (every origin: Stamp { rests_on(pooled, origin) == rests_on(sources, origin) })
+    and (every each in pooled { has_base(sources, each.origin, each.base) })
+    and (every origin: Stamp, each: Adjustment {
+      has_adjustment(pooled, origin, each) == has_adjustment(sources, origin, each)
+    })
+    and (counts_once(pooled) or not counts_once(sources))
+}
+
+pub fn pool(edit pooled: List<Alternative>, added: Alternative) {
+  proved require pooled.all_distinct(each => each.origin)
+  claim is_pool_of(pooled, old pooled + [added])
+
+  if pooled.find_where(each => each.origin == added.origin) is some(index) {
+    edit adjustments = pooled[index].adjustments
+    adjustments.extend(added.adjustments)
+    adjustments.sort()
+    adjustments.dedup()
+  } else {
+    pooled.push(added)
+  }
+}
+
+pub proof fn replacement_is_kept(
+  pooled: [Alternative],
+  sources: [Alternative],
+  origin: Stamp,
+  base: i128,
+) {
+  about is_pool_of(pooled, sources), is_plain_replacement(sources, origin, base)
+
+  require is_pool_of(pooled, sources), is_plain_replacement(sources, origin, base)
+
+  claim pooled.has(Alternative { origin, base })
+
+  prove every each in pooled {
+    each.adjustments.is_empty() or has_adjustment(pooled, each.origin, each.adjustments[0])
+  }
+}
