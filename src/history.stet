@@ -1,6 +1,8 @@
 // The rules for one cell. Nothing here knows about rectangles: a piece is just many cells whose
 // histories are equal.
-import ./pooling { Adjustment, Alternative, is_plain_replacement, is_pool_of, pool }
+import ./pooling {
+  Adjustment, Alternative, is_adjusted, is_oldest_first, is_plain_replacement, is_pool_of, pool,
+}
 import ./version { Seen, Stamp }
 
 // What a cell held for an edit's author, just after that edit.
@@ -45,19 +47,22 @@ fn with_one_head(stamp: Stamp, take alternatives: List<Alternative>) -> History 
 // Returns one alternative for each replacement that a head rests on, oldest first. Where heads rest
 // on the same one, their adjustments are pooled, and one that they share counts once.
 pub fn History.alternatives(self) -> List<Alternative> {
-  claim if @heads is [head] and head.alternatives is [only] { result == [only] }
-
-  claim result.strictly_sorted((a, b) => a.origin < b.origin)
+  claim if @heads is [head] and is_oldest_first(head.alternatives) { result == head.alternatives }
+  claim is_oldest_first(result)
   claim is_pool_of(result, offered_by(@heads))
 
   var pooled = List<Alternative>()
   for at, head in @heads {
     invariant is_pool_of(pooled, offered_by(@heads[..at]))
+    invariant if @heads is [only] and is_oldest_first(only.alternatives) {
+      pooled == offered_by(@heads[..at])
+    }
 
     for index, each in head.alternatives {
       spec done = offered_by(@heads[..at]) + head.alternatives[..index]
 
       invariant is_pool_of(pooled, done)
+      invariant if @heads is [only] and is_oldest_first(only.alternatives) { pooled == done }
 
       pool(edit pooled, each)
     }
@@ -116,6 +121,16 @@ pub fn History.is_news_to(self, seen: Seen) -> Bool {
 pub fn History.after(self, stamp: Stamp, action: Action) -> History {
   claim if action is :set(value) and result.values() returns values { values == [i128(value)] }
 
+  // An adjustment moves each value by its amount, so it neither starts a dispute nor ends one.
+  claim if action is :add(amount) and @values() returns before and result.values() returns values {
+    values == before.map(value => value + amount)
+  }
+
+  claim if action is :add(amount) {
+    result.heads is [head]
+      and is_adjusted(head.alternatives, @alternatives(), [Adjustment { stamp, amount }])
+  }
+
   // Settling ends a dispute with the value that was chosen, and does nothing else.
   claim if action is :settle(value) and @is_disputed() and result.values() returns values {
     values == [i128(value)]
@@ -141,9 +156,23 @@ pub fn History.after(self, stamp: Stamp, action: Action) -> History {
 }
 
 fn History.adjusted(self, adjustment: Adjustment) -> History {
+  claim if result.values() returns values {
+    values == @values().map(value => value + adjustment.amount)
+  }
+
   var alternatives = @alternatives()
+  spec totals = alternatives.map(each => each.total())
   for edit alternative in alternatives { alternative.adjustments.push(adjustment) }
+
+  prove is_oldest_first(alternatives)
+  prove alternatives.map(each => each.total()) == totals.map(total => total + adjustment.amount)
+  proof moving_keeps_repeats(totals, adjustment.amount)
   with_one_head(adjustment.stamp, alternatives)
+}
+
+pub proof fn moving_keeps_repeats(numbers: [Int], amount: Int) {
+  claim without_repeats(numbers.map(number => number + amount))
+    == without_repeats(numbers).map(number => number + amount)
 }
 
 // Merges two nodes' histories of one cell. A node that has seen an edit, and no longer has its

@@ -1,5 +1,9 @@
 // Proved rules that compare several calls of the one-cell rules. None of this is built.
 import ./history { Action, History, merged }
+import ./pooling {
+  Adjustment, Alternative, counts_once, has_adjustment, is_adjusted, is_oldest_first, is_pool_of,
+  rests_on,
+}
 import ./version { Seen, Stamp }
 
 proof fn same_heads(a: History, b: History) {
@@ -37,4 +41,106 @@ pub proof fn old_news_undoes_nothing(
   edited = before.after(stamp, action)
   same_heads(merged(edited, we_saw, before, they_saw), edited)
   merging_agrees(edited, we_saw, before, they_saw)
+}
+
+// Two concurrent adjustments move each of a cell's values by their sum. Earlier ones, which both
+// nodes have, still count once.
+pub proof fn adjustments_add_together(
+  before: History,
+  ours: Adjustment,
+  we_saw: Seen,
+  theirs: Adjustment,
+  they_saw: Seen,
+) {
+  require we_saw.has(ours.stamp), not they_saw.has(ours.stamp)
+  require they_saw.has(theirs.stamp), not we_saw.has(theirs.stamp)
+  require counts_once(before.alternatives())
+  require every each in before.alternatives() {
+    not each.adjustments.has(ours) and not each.adjustments.has(theirs)
+  }
+
+  claim if before.values() returns earlier
+      and before.after(ours.stamp, :add(ours.amount)) returns here
+      and before.after(theirs.stamp, :add(theirs.amount)) returns there
+      and merged(here, we_saw, there, they_saw) returns both
+      and both.values() returns values {
+    values == earlier.map(value => value + ours.amount + theirs.amount)
+  }
+
+  here = before.after(ours.stamp, :add(ours.amount))
+  there = before.after(theirs.stamp, :add(theirs.amount))
+  both = merged(here, we_saw, there, they_saw)
+  prove both.heads.has(here.heads[0]) and both.heads.has(there.heads[0])
+  pool_has_both(
+    both.alternatives(),
+    history.offered_by(both.heads),
+    before.alternatives(),
+    here.heads[0].alternatives,
+    there.heads[0].alternatives,
+    ours,
+    theirs,
+  )
+  history.moving_keeps_repeats(
+    before.alternatives().map(each => each.total()),
+    ours.amount + theirs.amount,
+  )
+}
+
+proof fn pool_has_both(
+  pooled: [Alternative],
+  sources: [Alternative],
+  before: [Alternative],
+  here: [Alternative],
+  there: [Alternative],
+  ours: Adjustment,
+  theirs: Adjustment,
+) {
+  require is_pool_of(pooled, sources), is_oldest_first(pooled), is_oldest_first(before)
+  require every each in sources { here.has(each) or there.has(each) }
+  require every each in here { sources.has(each) }, every each in there { sources.has(each) }
+  require is_adjusted(here, before, [ours]), is_adjusted(there, before, [theirs])
+  require counts_once(before), ours != theirs
+  require every each in before {
+    not each.adjustments.has(ours) and not each.adjustments.has(theirs)
+  }
+
+  claim pooled.map(each => each.total())
+    == before.map(each => each.total()).map(total => total + (ours.amount + theirs.amount))
+
+  prove counts_once(here) and counts_once(there)
+  prove counts_once(pooled)
+  prove every origin: Stamp { rests_on(sources, origin) == rests_on(before, origin) }
+  prove every each in pooled {
+    rests_on(pooled, each.origin) and rests_on(before, each.origin)
+  }
+
+  prove every each in before {
+    rests_on(before, each.origin) and rests_on(pooled, each.origin)
+  }
+
+  same_members_sorted(
+    pooled.map(each => each.origin),
+    before.map(each => each.origin),
+    (a, b) => a < b,
+  )
+  prove every index in 0..before.size {
+    pooled[index].total() == before[index].total() + ours.amount + theirs.amount
+  } by {
+    prove pooled[index].origin == before[index].origin
+    prove pooled[index].base == before[index].base
+    prove every each: Adjustment {
+      has_adjustment(pooled, before[index].origin, each) == pooled[index].adjustments.has(each)
+    }
+
+    prove sources.has(here[index]) and sources.has(there[index])
+    prove every each: Adjustment {
+      has_adjustment(sources, before[index].origin, each)
+        == (before[index].adjustments + [ours, theirs]).has(each)
+    }
+
+    pooling.same_adjustments_same_sum(
+      pooled[index].adjustments,
+      before[index].adjustments + [ours, theirs],
+    )
+  }
 }

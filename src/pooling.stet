@@ -33,6 +33,10 @@ pub spec fn has_adjustment(
   any each in alternatives { each.origin == origin and each.adjustments.has(adjustment) }
 }
 
+pub spec fn is_oldest_first(alternatives: [Alternative]) -> Bool {
+  alternatives.strictly_sorted((a, b) => a.origin < b.origin)
+}
+
 pub spec fn counts_once(alternatives: [Alternative]) -> Bool {
   every each in alternatives { each.adjustments.all_distinct(adjustment => adjustment) }
 }
@@ -41,6 +45,15 @@ pub spec fn counts_once(alternatives: [Alternative]) -> Bool {
 pub spec fn is_plain_replacement(alternatives: [Alternative], origin: Stamp, base: i128) -> Bool {
   rests_on(alternatives, origin) and every each in alternatives {
     each.origin != origin or each == Alternative { origin, base }
+  }
+}
+
+// Says whether each alternative has gained just these adjustments.
+pub spec fn is_adjusted(after: [Alternative], before: [Alternative], added: [Adjustment]) -> Bool {
+  after.size == before.size and every index, each in before {
+    after[index].origin == each.origin
+      and after[index].base == each.base
+      and after[index].adjustments == each.adjustments + added
   }
 }
 
@@ -59,6 +72,7 @@ pub spec fn is_pool_of(pooled: [Alternative], sources: [Alternative]) -> Bool {
 pub fn pool(edit pooled: List<Alternative>, added: Alternative) {
   proved require pooled.all_distinct(each => each.origin)
   claim is_pool_of(pooled, old pooled + [added])
+  claim rests_on(old pooled, added.origin) or pooled == old pooled + [added]
 
   if pooled.find_where(each => each.origin == added.origin) is some(index) {
     edit adjustments = pooled[index].adjustments
@@ -84,5 +98,17 @@ pub proof fn replacement_is_kept(
 
   prove every each in pooled {
     each.adjustments.is_empty() or has_adjustment(pooled, each.origin, each.adjustments[0])
+  }
+}
+
+pub proof fn same_adjustments_same_sum(a: [Adjustment], b: [Adjustment]) {
+  require a.all_distinct(each => each), b.all_distinct(each => each)
+  require every each in a { b.has(each) }, every each in b { a.has(each) }
+  claim a.sum(each => each.amount) == b.sum(each => each.amount)
+  decreases a.size
+
+  if a.last() is some(last) and b.find(last) is some(index) {
+    distinct_without(b, index, each => each)
+    same_adjustments_same_sum(a[..a.size - 1], b.without(index))
   }
 }
