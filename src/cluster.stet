@@ -4,10 +4,22 @@ import ./network { Envelope, Faults, Network, Percent, happens }
 import ./node { Message, Node, Storage }
 import ./rect { Rect }
 import ./replica { Edit, Replica }
-import ./version { NodeId }
+import ./version { NodeId, Seen }
 
 // A node that crashed by chance has a tick at which it restarts. Others wait to be restarted.
 type Machine = up(Node) | down(Storage, restart_at: Int?)
+
+spec fn Machine.saved(self) -> Seen {
+  match self {
+    :up(running) => running.storage.saved.seen
+    :down(storage, _) => storage.saved.seen
+  }
+}
+
+spec fn keeps_saved(before: [Machine], after: [Machine]) -> Bool {
+  after.size == before.size
+    and every id, machine in before { after[id].saved().includes(machine.saved()) }
+}
 
 const max_downtime = 5
 
@@ -20,6 +32,8 @@ pub type Cluster {
   pub crash_chance: Percent = 0,  // for each node in each tick
   pub readonly crash_count: Size = 0,
 }
+  // Whatever happens to a node, it never forgets an edit that it has saved.
+  claim every method except [running] { keeps_saved(old @machines, @machines) }
 
 pub fn Cluster.new(node_count: Size, grid: Rect, first_values: [Int], seed: Int) -> Cluster {
   machines = List.filled_by(
@@ -35,7 +49,14 @@ fn Cluster.running(self, id: NodeId) -> edit Node fails NodeDown {
   if edit @machines[id] is :up(running) { running } else { fail NodeDown { id } }
 }
 
-pub fn Cluster.make(edit self, id: NodeId, change: Edit) { @running(id).make(change) }
+pub fn Cluster.make(edit self, id: NodeId, change: Edit) {
+  claim succeeds == (old @machines[id] is :up(_))
+  claim if succeeds {
+    @machines[id] is :up(author) and author.storage.saved == author.replica
+  }
+
+  @running(id).make(change)
+}
 
 // Gives one node all that another knows, at once and without the network.
 pub fn Cluster.send(edit self, sender: NodeId, receiver: NodeId) {

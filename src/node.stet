@@ -9,20 +9,55 @@ pub type Message = ask(Seen) | patch(Patch)
 type Record = made(Edit) | merged(Patch)
 
 // What survives a crash: an earlier replica, and what has happened to it since.
-pub type Storage { checkpoint: Replica, journal: List<Record> = [] }
+pub type Storage {
+  checkpoint: Replica,
+  journal: List<Record> = [],
+  pub readonly saved: ProofOnly<Replica>,
+}
+  claim replayed(@checkpoint, @journal) == @saved
+
+// Only claims call this. It's ordinary code because a spec function can't call a method that edits.
+fn after_record(take before: Replica, record: Record) -> Replica? {
+  match record {
+    :made(change) => before.make(change)
+    :merged(patch) => if before.merge(patch) is not :merged { return none }
+  }
+
+  before
+}
+
+spec fn replayed(checkpoint: Replica, records: [Record]) -> Replica? {
+  last = records.last() else return checkpoint
+  after_record(try replayed(checkpoint, records[..records.size - 1]), last)
+}
 
 // A longer journal is replaced by a new checkpoint, which keeps restarts short.
 const max_journal_size = 64
 const ticks_between_saves = 4
 
 // A running node. `unsaved` has the patches that it has merged since it last saved.
-pub type Node { pub readonly replica: Replica, storage: Storage, unsaved: List<Record> = [] }
+pub type Node {
+  pub readonly replica: Replica,
+  pub readonly storage: Storage,
+  unsaved: List<Record> = [],
+}
+  claim replayed(@storage.checkpoint, @storage.journal + @unsaved) == @replica
+  claim @replica.seen.includes(@storage.saved.seen)
 
-pub fn Storage.new(take first: Replica) -> Storage { Storage { checkpoint: first } }
+pub fn Storage.new(take first: Replica) -> Storage {
+  claim result.saved == old first
+
+  Storage { saved: proof_only(first), checkpoint: first }
+}
 
 pub fn Node.start(take storage: Storage) -> Node {
+  // A node restarts exactly as it was when it last saved.
+  claim result.replica == old storage.saved and result.storage.saved == old storage.saved
+
   var restored = storage.checkpoint
-  for record in storage.journal {
+  for at, record in storage.journal {
+    invariant replayed(storage.checkpoint, storage.journal[..at]) == restored
+
     match record {
       :made(change) => restored.make(change)
       :merged(patch) => if restored.merge(patch) is not :merged {
@@ -35,16 +70,25 @@ pub fn Node.start(take storage: Storage) -> Node {
 }
 
 // Returns all that a crash leaves of the node.
-pub fn Node.crash(self) -> Storage { @storage }
+pub fn Node.crash(self) -> Storage {
+  claim result.saved == @storage.saved
+
+  @storage
+}
 
 pub fn Node.save(edit self) {
+  claim @replica == old @replica and @storage.saved == @replica
+
   @storage.journal.append(@unsaved.take())
+  @storage.saved = proof_only(@replica)
   if @storage.journal.size > max_journal_size { @storage = Storage(@replica) }
 }
 
 // An edit is saved, with all that it has seen, before anyone can hear of it. Otherwise a node could
 // forget it in a crash, and give its stamp to a different edit.
 pub fn Node.make(edit self, change: Edit) {
+  claim after_record(old @replica, :made(change)) == @replica and @storage.saved == @replica
+
   @replica.make(change)
   @unsaved.push(:made(change))
   @save()
@@ -52,6 +96,9 @@ pub fn Node.make(edit self, change: Edit) {
 
 // Does a tick's chores, and returns the peer to ask for news. Each peer gets its turn.
 pub fn Node.tick(edit self, now: Size, node_count: Size) -> NodeId? {
+  claim @replica == old @replica
+  claim @storage.saved == if now % 4 == 0 { @replica } else { old @storage.saved }
+
   if now % ticks_between_saves == 0 { @save() }
   if node_count < 2 { return none }
 
@@ -63,6 +110,8 @@ pub fn Node.ask(self) -> Message { :ask(@replica.seen) }
 // Returns the reply, if there is one. A patch needn't be saved at once, since it can be fetched
 // again.
 pub fn Node.receive(edit self, take message: Message) -> Message? {
+  claim @storage.saved == old @storage.saved
+
   match take message {
     :ask(seen) => :patch(try @replica.patch_for(seen))
     :patch(patch) => {

@@ -28,11 +28,14 @@ pub fn Seen.time_of(self, node: NodeId) -> Time {
 
 pub fn Seen.has(self, stamp: Stamp) -> Bool { stamp.time <= @time_of(stamp.node) }
 
-pub fn Seen.has_all(self, other: Seen) -> Bool {
-  claim every stamp: Stamp {
-    if result and other.has(stamp) { @has(stamp) }
+pub spec fn Seen.includes(self, other: Seen) -> Bool {
+  every stamp: Stamp {
+    if other.has(stamp) { @has(stamp) }
   }
+}
 
+pub fn Seen.has_all(self, other: Seen) -> Bool {
+  claim if result { @includes(other) }
   claim result or any node, time in other.times { not @has(Stamp { time, node }) }
 
   every node, time in other.times { time <= @time_of(node) }
