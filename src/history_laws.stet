@@ -6,7 +6,7 @@ import ./pooling {
 }
 import ./version { Seen, Stamp }
 
-proof fn same_heads(a: History, b: History) {
+pub proof fn same_heads(a: History, b: History) {
   require a.is_in_order(), b.is_in_order()
   require every head in a.heads { b.heads.has(head) }, every head in b.heads { a.heads.has(head) }
   claim a == b
