@@ -22,6 +22,7 @@ pub spec fn has_no_gaps(log: [Event], seen: Seen) -> Bool {
 
 // A stamp names one edit, and is later than those that its author had seen.
 pub spec fn is_causal(log: [Event]) -> Bool {
+  opaque
   every later in log {
     later.is_in(later.seen) and has_no_gaps(log, later.seen) and every earlier in log {
       if earlier.is_in(later.seen) {
@@ -40,6 +41,7 @@ pub spec fn is_latest(log: [Event], seen: Seen, event: Event) -> Bool {
 // Each head is one of the latest edits that have been seen, and each edit that's been seen is a
 // head or lies under one.
 pub spec fn tracks(log: [Event], seen: Seen, cell: History) -> Bool {
+  opaque
   has_no_gaps(log, seen)
     and cell.fits(seen)
     and (every head in cell.heads {
@@ -108,6 +110,11 @@ pub proof fn merging_keeps_track(
   prove every event in log {
     if theirs.heads.has(event.head) { is_under_a_head(log, both, event) }
   }
+}
+
+pub proof fn other_cells_change_nothing(log: [Event], seen: Seen, more_seen: Seen, cell: History) {
+  require tracks(log, seen, cell), see_the_same(log, seen, more_seen)
+  claim tracks(log, more_seen, cell)
 }
 
 // This is why a patch can leave out a cell whose heads the receiver has seen.

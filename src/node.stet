@@ -73,7 +73,7 @@ pub fn Node.start(take storage: Storage) -> Node {
 pub fn Node.crash(self) -> Storage {
   claim result.saved == @storage.saved
 
-  @storage
+  copy @storage
 }
 
 pub fn Node.save(edit self) {
@@ -111,6 +111,11 @@ pub fn Node.ask(self) -> Message { :ask(@replica.seen) }
 // again.
 pub fn Node.receive(edit self, take message: Message) -> Message? {
   claim @storage.saved == old @storage.saved
+  claim match old message {
+    :ask(seen) => @replica == old @replica
+      and result == @replica.patch_for(seen).map(patch => Message.patch(patch))
+    :patch(_) => result is none
+  }
 
   match take message {
     :ask(seen) => :patch(try @replica.patch_for(seen))

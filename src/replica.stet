@@ -93,6 +93,12 @@ pub fn Replica.patch_for(self, peer: Seen) -> Patch? {
     }
   }
 
+  claim every field: FieldId, cell: Cell, value: History {
+    if result is some(patch) and @has(field, cell, value) {
+      coverage(patch.fields[field], cell) == Int(value.is_news_to(peer))
+    }
+  }
+
   if peer.has_all(@seen) { return none }
 
   fields = @fields.map(field => field.pieces.filter(piece => piece.value.is_news_to(peer)))

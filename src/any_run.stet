@@ -1,0 +1,193 @@
+// Proves what holds of any cell after any run of real nodes. They can edit, save and crash in any
+// order, and get any patch that a node could ever have sent, any number of times. The program
+// doesn't use this module. Its claims fail if a change to the nodes' rules breaks them.
+import ./edit_log { Effect, Event, is_causal, tracks }
+import ./history { Action, Head, History }
+import ./node { Node, Storage }
+import ./rect { Cell, Rect }
+import ./replica { Edit, FieldId, Replica }
+import ./version { NodeId, Seen, Stamp }
+
+// The cell that's tracked alone.
+pub data Place { field: FieldId, cell: Cell }
+
+fn Place.history_at(self, state: Replica) -> History {
+  claim every cell: History { state.has(@field, @cell, cell) == (cell == result) }
+
+  state.fields[@field].at(@cell) else panic("the cell is in the grid")
+}
+
+spec fn Place.is_tracked(self, log: [Event], state: Replica) -> Bool {
+  every cell: History {
+    if state.has(@field, @cell, cell) { tracks(log, state.seen, cell) }
+  }
+}
+
+spec fn authors_have_saved(nodes: [Node], seen: Seen) -> Bool {
+  every stamp: Stamp {
+    if seen.has(stamp) and stamp.node < nodes.size {
+      nodes[stamp.node].storage.saved.seen.has(stamp)
+    }
+  }
+}
+
+// `states` has every state that any node has been in.
+pub type Run { place: Place, nodes: List<Node>, states: List<Replica>, log: List<Event> }
+  // Every node holds just the latest of the edits that it has seen.
+  claim is_causal(@log)
+  claim every state in @states { @place.is_tracked(@log, state) }
+  claim every each in @nodes {
+    @states.has(each.replica) and @states.has(each.storage.saved)
+  }
+  // Nobody hears of an edit that its author could lose in a crash.
+  claim every id, each in @nodes { each.replica.node == id and each.storage.saved.node == id }
+  claim every state in @states { authors_have_saved(@nodes, state.seen) }
+  claim every event in @log { authors_have_saved(@nodes, event.seen) }
+
+// Says whether a node has been in this state, and had this history of the cell.
+pub spec fn Run.has_had(self, state: Replica, cell: History) -> Bool {
+  @states.has(state) and state.has(@place.field, @place.cell, cell)
+}
+
+// Nodes that have heard of the same edits have the same history of the cell, however they heard.
+pub proof fn nodes_agree(run: Run, one: Replica, ours: History, other: Replica, theirs: History) {
+  require run.has_had(one, ours), run.has_had(other, theirs)
+  require one.seen.includes(other.seen), other.seen.includes(one.seen)
+  claim ours == theirs
+
+  edit_log.same_edits_same_history(run.log, ours, one.seen, theirs, other.seen)
+}
+
+pub fn Run.new(node_count: Size, grid: Rect, first_values: [Int], place: Place) -> Run {
+  require place.field < first_values.size and grid.has(place.cell)
+
+  first = first_values[place.field]
+  states = List.filled_by(node_count, id => Replica(id, grid, first_values))
+  start = Event { head: History(first).heads[0], seen: Seen(), effect: :replace(first) }
+  Run { place, nodes: states.map(state => Node.start(Storage(state))), states, log: [start] }
+}
+
+pub fn Run.save(edit self, id: NodeId) { @nodes[id].save() }
+
+pub fn Run.tick(edit self, id: NodeId, now: Size) { _ = @nodes[id].tick(now, @nodes.size) }
+
+pub fn Run.crash_and_restart(edit self, id: NodeId) { @nodes[id] = Node.start(@nodes[id].crash()) }
+
+// Delivers the answer that a node in one of the states so far would give to any question.
+pub fn Run.deliver(edit self, id: NodeId, state_index: Size, question: Seen) {
+  sender = @states[state_index]
+  we_saw = @nodes[id].replica.seen
+  ours = @place.history_at(@nodes[id].replica)
+  theirs = @place.history_at(sender)
+  hear(edit @nodes[id], sender, question)
+  if not is_accepted(we_saw, sender.seen, question) { return }
+
+  state = @nodes[id].replica
+  now = @place.history_at(state)
+  if theirs.is_news_to(question) {
+    both = history.merged(ours, we_saw, theirs, sender.seen)
+    prove now == both
+    proof edit_log.merging_keeps_track(@log, ours, we_saw, theirs, sender.seen, state.seen)
+  } else {
+    prove now == ours
+    proof edit_log.no_news_is_nothing_new(@log, we_saw, theirs, sender.seen)
+    proof edit_log.other_cells_change_nothing(@log, we_saw, state.seen, ours)
+  }
+
+  prove tracks(@log, state.seen, now)
+  @states.push(state)
+}
+
+fn is_accepted(we_saw: Seen, they_saw: Seen, question: Seen) -> Bool {
+  not question.has_all(they_saw) and we_saw.has_all(question) and not we_saw.has_all(they_saw)
+}
+
+fn hear(edit receiver: Node, sender: Replica, question: Seen) {
+  spec before = old receiver.replica
+  spec accepted = is_accepted(before.seen, sender.seen, question)
+  claim receiver.storage.saved == old receiver.storage.saved
+    and receiver.replica.node == before.node
+  claim accepted or receiver.replica == before
+  claim every stamp: Stamp {
+    receiver.replica.seen.has(stamp)
+      == (before.seen.has(stamp) or (accepted and sender.seen.has(stamp)))
+  }
+
+  claim every field: FieldId, cell: Cell, ours: History, theirs: History {
+    if accepted and before.has(field, cell, ours) and sender.has(field, cell, theirs) {
+      receiver.replica.has(
+        field,
+        cell,
+        if theirs.is_news_to(question) {
+          history.merged(ours, before.seen, theirs, sender.seen)
+        } else {
+          ours
+        },
+      )
+    }
+  }
+
+  if sender.patch_for(question) is some(patch) { _ = receiver.receive(:patch(patch)) }
+}
+
+// What an edit does to a cell with these values, if it does anything.
+fn effect_of(action: Action, values: [i128]) -> Effect? {
+  match action {
+    :set(value) => :replace(value)
+    :add(amount) => :adjust(amount)
+    :settle(value) if values.size > 1 => :replace(value)
+    :pick(index) if values.size > max(index, 1) => :replace(values[index])
+    :settle(_) | :pick(_) => none
+  }
+}
+
+pub fn Run.make(edit self, id: NodeId, change: Edit) {
+  require id < @nodes.size
+
+  // No node has ever seen the edit's stamp, even before a crash.
+  claim every state in old @states { not state.seen.has(@nodes[id].replica.last_stamp()) }
+
+  author_saw = @nodes[id].replica.seen
+  before = @place.history_at(@nodes[id].replica)
+  prove tracks(@log, author_saw, before) and edit_log.has_no_gaps(@log, author_saw)
+  prove every event in @log { event.is_in(event.seen) }
+  @nodes[id].make(change)
+  state = @nodes[id].replica
+  edited = @place.history_at(state)
+  stamp = Stamp { time: state.seen.time_of(id), node: id }
+  prove every other in @states { not other.seen.has(stamp) }
+  prove every event in @log { not event.seen.has(stamp) }
+  prove edit_log.see_the_same(@log, author_saw, state.seen)
+  prove authors_have_saved(@nodes, state.seen)
+  is_touched = change.field == @place.field and change.area.has(@place.cell)
+  expected = if is_touched { before.after(stamp, change.action) } else { copy before }
+  prove edited == expected
+  if is_touched and effect_of(change.action, before.values()) is some(effect) {
+    record(edit @log, Event { head: edited.heads[0], seen: state.seen, effect }, author_saw, edited)
+  } else {
+    prove edited == before
+    proof edit_log.other_cells_change_nothing(@log, author_saw, state.seen, before)
+  }
+
+  prove tracks(@log, state.seen, edited)
+  @states.push(state)
+}
+
+fn record(edit log: List<Event>, next: Event, author_saw: Seen, edited: History) {
+  proved require is_causal(log),
+    edit_log.comes_next(log, author_saw, next),
+    edited.heads == [next.head]
+  claim log == old log + [next] and is_causal(log) and tracks(log, next.seen, edited)
+  claim every seen: Seen, cell: History {
+    if tracks(old log, seen, cell) and not next.is_in(seen) { tracks(log, seen, cell) }
+  }
+
+  proof edit_log.editing_keeps_track(log, author_saw, next, edited)
+  prove every seen: Seen, cell: History {
+    if tracks(log, seen, cell) and not next.is_in(seen) { tracks(log + [next], seen, cell) }
+  } by {
+    edit_log.unseen_edit_changes_nothing(log, seen, cell, next)
+  }
+
+  log.push(next)
+}
