@@ -3,6 +3,8 @@
 // doesn't use this module. Its claims fail if a change to the nodes' rules breaks them.
 import ./edit_log { Effect, Event, is_causal, tracks }
 import ./history { Action, Head, History }
+import ./log_values { added_after, explains, explains_every_head, has_no_clash, stands }
+import ./pooling { Adjustment }
 import ./node { Node, Storage }
 import ./rect { Cell, Rect }
 import ./replica { Edit, FieldId, Replica }
@@ -34,7 +36,8 @@ spec fn authors_have_saved(nodes: [Node], seen: Seen) -> Bool {
 // `states` has every state that any node has been in.
 pub type Run { place: Place, nodes: List<Node>, states: List<Replica>, log: List<Event> }
   // Every node holds just the latest of the edits that it has seen.
-  claim is_causal(@log)
+  claim is_causal(@log) and @log.all_distinct(event => event.head.stamp)
+  claim explains_every_head(@log)
   claim every state in @states { @place.is_tracked(@log, state) }
   claim every each in @nodes {
     @states.has(each.replica) and @states.has(each.storage.saved)
@@ -56,6 +59,51 @@ pub proof fn nodes_agree(run: Run, one: Replica, ours: History, other: Replica, 
   claim ours == theirs
 
   edit_log.same_edits_same_history(run.log, ours, one.seen, theirs, other.seen)
+}
+
+// A replacement that nobody has knowingly replaced is among the values, with each adjustment that
+// knew of it added once. If it clashes with no other edit, that's the only value. The field's first
+// value counts as a replacement.
+pub proof fn replacements_are_kept(
+  run: Run,
+  state: Replica,
+  cell: History,
+  event: Event,
+  base: i128,
+) {
+  require run.has_had(state, cell), run.log.has(event)
+  require event.effect == :replace(base), stands(run.log, state.seen, event)
+
+  spec total = base + added_after(run.log, state.seen, event.head.stamp)
+  claim if cell.values() returns values {
+    (any value in values { value == total })
+      and (values.size == 1 or not has_no_clash(run.log, state.seen, event))
+  }
+
+  held = cell.alternatives()
+  log_values.alternatives_are_explained(run.log, state.seen, cell, held)
+  log_values.replacement_has_its_total(run.log, state.seen, held, event, base)
+  log_values.no_clash_no_alternative(run.log, state.seen, held, event)
+}
+
+// An adjustment that nobody has knowingly replaced is part of an alternative, and no alternative
+// has any adjustment twice.
+pub proof fn adjustments_are_kept(
+  run: Run,
+  state: Replica,
+  cell: History,
+  event: Event,
+  amount: Int,
+) {
+  require run.has_had(state, cell), run.log.has(event), event.effect == :adjust(amount)
+  claim pooling.counts_once(cell.alternatives())
+  claim if stands(run.log, state.seen, event) {
+    any each in cell.alternatives() {
+      each.adjustments.has(Adjustment { stamp: event.head.stamp, amount })
+    }
+  }
+
+  log_values.alternatives_are_explained(run.log, state.seen, cell, cell.alternatives())
 }
 
 pub fn Run.new(node_count: Size, grid: Rect, first_values: [Int], place: Place) -> Run {
@@ -163,7 +211,20 @@ pub fn Run.make(edit self, id: NodeId, change: Edit) {
   expected = if is_touched { before.after(stamp, change.action) } else { copy before }
   prove edited == expected
   if is_touched and effect_of(change.action, before.values()) is some(effect) {
-    record(edit @log, Event { head: edited.heads[0], seen: state.seen, effect }, author_saw, edited)
+    next = Event { head: edited.heads[0], seen: state.seen, effect }
+    prove edit_log.comes_next(@log, author_saw, next)
+    match effect {
+      :replace(value) => {
+        proof log_values.replacement_is_explained(@log, author_saw, next, value)
+      }
+      :adjust(amount) => {
+        held = before.alternatives()
+        proof log_values.alternatives_are_explained(@log, author_saw, before, held)
+        proof log_values.adjustment_is_explained(@log, author_saw, next, amount, held)
+      }
+    }
+
+    record(edit @log, next, author_saw, edited)
   } else {
     prove edited == before
     proof edit_log.other_cells_change_nothing(@log, author_saw, state.seen, before)

@@ -58,7 +58,7 @@ pub spec fn see_the_same(log: [Event], one: Seen, other: Seen) -> Bool {
   every event in log { event.is_in(one) == event.is_in(other) }
 }
 
-proof fn heads_are_the_latest(log: [Event], seen: Seen, cell: History) {
+pub proof fn heads_are_the_latest(log: [Event], seen: Seen, cell: History) {
   require is_causal(log), tracks(log, seen, cell)
   claim every event in log { cell.heads.has(event.head) == is_latest(log, seen, event) }
 }
