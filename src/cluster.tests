@@ -22,6 +22,43 @@ test "a node that's down takes no edits, and stays down until it's restarted" {
   expect cluster.corner(1) == [101]
 }
 
+test "a node that crashes by chance restarts after 1 to 5 ticks" {
+  var cluster = Cluster(1, grid, first_values, 1), downtimes = Set<Int>(), ticks_down = 0
+  cluster.crash_chance = 100
+  for _ in 0..400 {
+    cluster.tick()
+    if cluster.is_in_step() { downtimes.add(replace(edit ticks_down, 0)) } else { ticks_down += 1 }
+  }
+
+  expect downtimes == Set.of([1, 2, 3, 4, 5])
+}
+
+test "a node that's told to crash stays down, even if it was about to restart" {
+  var cluster = Cluster(1, grid, first_values, 1)
+  cluster.crash_chance = 100
+  cluster.tick()
+  cluster.crash_chance = 0
+  cluster.crash(0)
+  for _ in 0..20 { cluster.tick() }
+  expect cluster.corner(0) fails NodeDown { id: 0 }
+  expect cluster.crash_count == 1
+}
+
+test "send ignores splits and faults, and what it brings is lost in a crash until it's saved" {
+  var cluster = Cluster(2, grid, first_values, 1)
+  cluster.network.faults = Faults { loss: 100 }
+  cluster.network.cut_off.add(each(0, 1))
+  cluster.make(0, raise)
+  cluster.send(0, 1)
+  expect cluster.corner(1) == [101]
+
+  ticks = each(0..=4)
+  for _ in 0..ticks { cluster.tick() }
+  cluster.crash(1)
+  cluster.restart(1)
+  expect cluster.corner(1) == [if ticks < 4 { 100 } else { 101 }]
+}
+
 test "sync gets through whatever the faults are, saves, and leaves the faults as they were" {
   node_count = each(1, 2, 7)
   var cluster = Cluster(node_count, grid, first_values, 1)

@@ -54,6 +54,13 @@ test "a replacement that clashes with an adjustment is the alternative" {
   expect clash().histories[ann].values() == [105, 50]
 }
 
+test "an edit that leaves the number as it was can still clash" {
+  var copies = Copies {}
+  copies.make(ann, each(Action.add(0), Action.set(100)))
+  copies.make(bob, :set(50))
+  expect copies.agreed_values() == [100, 50]
+}
+
 test "clashing replacements are all kept, and equal ones are one value" {
   var copies = Copies {}
   copies.make(cy, :set(1))

@@ -58,6 +58,30 @@ test "a line for a node that's down is skipped, and says so" with scenarios {
   })
 }
 
+test "the nodes aren't in step while one is down or lacks an edit" with scenarios {
+  cause = each("bob: crash", "ann: add height 0,0 1x1 0")
+  with_tool(() => {
+    expect run_lines(["run 1", cause]).stdout.ends_with(": the nodes are not in step\n")
+  })
+}
+
+test "each field is edited and shown by its own name" with scenarios {
+  with_tool(() => {
+    outcome = run_lines([
+      "field cover 4",
+      "ann: set cover 0,0 1x1 9",
+      "ann: show cover",
+      "ann: show height",
+    ])
+    expect outcome.stdout.lines() == [
+      "cover at ann, 0,0 3x1: 0 of 3 cells disputed",
+      "  9  4  4",
+      "height at ann, 0,0 3x1: 0 of 3 cells disputed",
+      "  0  0  0",
+    ]
+  })
+}
+
 test "nothing is run if the script has a mistake, or can't be read" with scenarios {
   with_tool(() => {
     expect run_lines(["ann: show height", "cy: crash"])

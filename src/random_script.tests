@@ -14,3 +14,21 @@ test "any recipe gives a script that runs, and ends in step" (
   simulation.run(plan, seed, line => { last_line = copy line })
   expect last_line.ends_with("the nodes are in step")
 }
+
+test "a script has its recipe's sizes and faults" {
+  recipe = Recipe {
+    nodes: 2,
+    width: 7,
+    height: 5,
+    edits: 6,
+    loss: 11,
+    repeat: 22,
+    delay: 3,
+    crash: 4,
+  }
+
+  plan = script.parse(write(recipe, 1))
+  expect plan.setup.nodes.size == 2 and "{plan.setup.grid}" == "0,0 7x5"
+  expect plan.steps[0].command == :faults(network.Faults { loss: 11, repeat: 22, delay: 3 }, 4)
+  expect plan.steps.count(step => step.command is :make(_, _)) == 6
+}

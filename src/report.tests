@@ -31,6 +31,25 @@ test "a large window is listed" {
   ]
 }
 
+test "a window is drawn up to 40 cells each way" {
+  window = area_at(0, 0, each(40, 41), each(40, 41))
+  lines = values("height", Tiling.filled(window, History(1)), window)
+  expect lines.size == if window == area_at(0, 0, 40, 40) { 41 } else { 2 }
+}
+
+test "a dispute lists all of its values, however many there are" {
+  grid = area_at(0, 0, 1, 1)
+  var ann = Replica(0, grid, [100])
+  for id in 1..=3 {
+    var peer = Replica(id, grid, [100])
+    peer.make(Edit { field: 0, area: grid, action: :set(10 - id) })
+    expect ann.merge(peer.patch_for(version.Seen()) else panic("the peer has news")) == :merged
+  }
+
+  expect values("height", ann.fields[0], grid)
+    == ["height, 0,0 1x1: 1 of 1 cells disputed", "  9*", "  disputed 0,0 1x1: 9 or 8 or 7"]
+}
+
 test "pieces show who made each edit" {
   expect pieces("height", clashing_field(), area_at(0, 1, 3, 1), ["ann", "bob"]) == [
     "height, 0,1 3x1: 3 pieces",

@@ -93,3 +93,22 @@ test "a layer gives the same pieces as an update for each of its pieces" (
   tiling.overlay(layer, (ours, theirs) => (ours + theirs) % 3)
   expect Set.of(tiling.pieces) == Set.of(expected.pieces)
 }
+
+fn scribbled(edit rng: random.Rng) -> Tiling<Int> {
+  var tiling = Tiling.filled(area_at(0, 0, 40, 40), 0)
+  for _ in 0..40 {
+    area = area_at(rng.below(29), rng.below(29), rng.between(1, 12), rng.between(1, 12))
+    tiling.update(area, color => (color + 1) % 3)
+  }
+
+  tiling
+}
+
+test "a layer that's halved many times leaves no two pieces that could join" {
+  var rng = random.new(each(0..20))
+  var tiling = scribbled(edit rng)
+  layer = scribbled(edit rng).pieces.filter(piece => piece.value > 0)
+  tiling.overlay(layer, (ours, theirs) => max(ours, theirs))
+  expect layer.size > 32
+  for piece in tiling.pieces { expect not tiling.pieces.any(other => piece.can_join(other)) }
+}
