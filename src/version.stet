@@ -14,6 +14,8 @@ pub const start = Stamp { time: 0, node: 0 }
 
 // For each node, the time up to which all of its edits have been seen.
 pub type Seen { pub readonly times: List<Time> }
+  // The list ends at the last node that's been heard from.
+  claim @times.last() != 0
 
 pub fn Seen.new() -> Seen {
   claim every stamp: Stamp { result.has(stamp) == (stamp.time == 0) }
@@ -21,7 +23,6 @@ pub fn Seen.new() -> Seen {
   Seen { times: [] }
 }
 
-// The list ends at the last node that's been heard from.
 pub fn Seen.time_of(self, node: NodeId) -> Time {
   if node < @times.size { @times[node] } else { 0 }
 }
@@ -46,6 +47,27 @@ pub fn Seen.union(self, other: Seen) -> Seen {
 
   node_count = max(@times.size, other.times.size)
   Seen { times: List.filled_by(node_count, node => max(@time_of(node), other.time_of(node))) }
+}
+
+// `sync` compares these with `==`, and would never end if the same edits could be written two ways.
+pub proof fn same_edits_are_equal(one: Seen, other: Seen) {
+  require one.includes(other), other.includes(one)
+  claim one == other
+
+  prove every node: NodeId { one.time_of(node) == other.time_of(node) } by {
+    includes_stamp(one, other, Stamp { time: other.time_of(node), node })
+    includes_stamp(other, one, Stamp { time: one.time_of(node), node })
+  }
+
+  prove one.times.is_empty() or other.time_of(one.times.size - 1) != 0
+  prove other.times.is_empty() or one.time_of(other.times.size - 1) != 0
+  prove one.times.size == other.times.size
+  prove one.times == other.times
+}
+
+proof fn includes_stamp(seen: Seen, other: Seen, stamp: Stamp) {
+  require seen.includes(other), other.has(stamp)
+  claim seen.has(stamp)
 }
 
 // Names a new edit by this node, and counts it as seen.
