@@ -4,8 +4,8 @@
 import ./edit_log { Effect, Event, is_causal, tracks }
 import ./history { Action, Head, History }
 import ./log_values { added_after, explains, explains_every_head, has_no_clash, stands }
-import ./pooling { Adjustment }
 import ./node { Node, Storage }
+import ./pooling { Adjustment }
 import ./rect { Cell, Rect }
 import ./replica { Edit, FieldId, Replica }
 import ./version { NodeId, Seen, Stamp }
@@ -33,11 +33,11 @@ spec fn authors_have_saved(nodes: [Node], seen: Seen) -> Bool {
   }
 }
 
-// `states` has every state that any node has been in.
+// `states` has every state that any node has been in, and `log` every edit of the cell.
 pub type Run { place: Place, nodes: List<Node>, states: List<Replica>, log: List<Event> }
-  // Every node holds just the latest of the edits that it has seen.
   claim is_causal(@log) and @log.all_distinct(event => event.head.stamp)
   claim explains_every_head(@log)
+  // Every node holds just the latest of the edits that it has seen.
   claim every state in @states { @place.is_tracked(@log, state) }
   claim every each in @nodes {
     @states.has(each.replica) and @states.has(each.storage.saved)
@@ -133,6 +133,7 @@ pub fn Run.deliver(edit self, id: NodeId, state_index: Size, question: Seen) {
   state = @nodes[id].replica
   now = @place.history_at(state)
   if theirs.is_news_to(question) {
+    // The node has made this call too. Making it here shows the prover that it returns.
     both = history.merged(ours, we_saw, theirs, sender.seen)
     prove now == both
     proof edit_log.merging_keeps_track(@log, ours, we_saw, theirs, sender.seen, state.seen)
@@ -198,7 +199,6 @@ pub fn Run.make(edit self, id: NodeId, change: Edit) {
   author_saw = @nodes[id].replica.seen
   before = @place.history_at(@nodes[id].replica)
   prove tracks(@log, author_saw, before) and edit_log.has_no_gaps(@log, author_saw)
-  prove every event in @log { event.is_in(event.seen) }
   @nodes[id].make(change)
   state = @nodes[id].replica
   edited = @place.history_at(state)
@@ -227,10 +227,11 @@ pub fn Run.make(edit self, id: NodeId, change: Edit) {
     record(edit @log, next, author_saw, edited)
   } else {
     prove edited == before
+
+    // The node has seen one more stamp, but no edit of this cell has it.
     proof edit_log.other_cells_change_nothing(@log, author_saw, state.seen, before)
   }
 
-  prove tracks(@log, state.seen, edited)
   @states.push(state)
 }
 
@@ -243,12 +244,7 @@ fn record(edit log: List<Event>, next: Event, author_saw: Seen, edited: History)
     if tracks(old log, seen, cell) and not next.is_in(seen) { tracks(log, seen, cell) }
   }
 
+  // The edit is its author's only head, and nothing changes for those who haven't seen it.
   proof edit_log.editing_keeps_track(log, author_saw, next, edited)
-  prove every seen: Seen, cell: History {
-    if tracks(log, seen, cell) and not next.is_in(seen) { tracks(log + [next], seen, cell) }
-  } by {
-    edit_log.unseen_edit_changes_nothing(log, seen, cell, next)
-  }
-
   log.push(next)
 }

@@ -74,8 +74,6 @@ pub proof fn same_edits_same_history(
   require see_the_same(log, we_saw, they_saw)
   claim ours == theirs
 
-  heads_are_the_latest(log, we_saw, ours)
-  heads_are_the_latest(log, they_saw, theirs)
   same_heads(ours, theirs)
 }
 
@@ -140,13 +138,4 @@ pub proof fn editing_keeps_track(log: [Event], author_saw: Seen, next: Event, ed
   require is_causal(log), comes_next(log, author_saw, next), edited.heads == [next.head]
   claim is_causal(log + [next])
   claim tracks(log + [next], next.seen, edited)
-
-  prove has_no_gaps(log + [next], next.seen)
-  prove is_latest(log + [next], next.seen, next)
-}
-
-pub proof fn unseen_edit_changes_nothing(log: [Event], seen: Seen, cell: History, next: Event) {
-  require tracks(log, seen, cell), not next.is_in(seen)
-  require every event in log { not next.is_in(event.seen) }
-  claim tracks(log + [next], seen, cell)
 }

@@ -10,8 +10,6 @@ pub proof fn same_heads(a: History, b: History) {
   require a.is_in_order(), b.is_in_order()
   require every head in a.heads { b.heads.has(head) }, every head in b.heads { a.heads.has(head) }
   claim a == b
-
-  same_members_sorted(a.heads, b.heads, (x, y) => x.stamp < y.stamp)
 }
 
 // Two nodes that merge each other's cell end up with the same history.
@@ -109,7 +107,6 @@ proof fn pool_has_both(
 
   prove counts_once(here) and counts_once(there)
   prove counts_once(pooled)
-  prove every origin: Stamp { rests_on(sources, origin) == rests_on(before, origin) }
   prove every each in pooled {
     rests_on(pooled, each.origin) and rests_on(before, each.origin)
   }

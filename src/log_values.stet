@@ -110,9 +110,6 @@ proof fn offers_are_explained(log: [Event], seen: Seen, cell: History) {
 
   offered = offered_by(cell.heads)
   tops = log.filter(event => cell.heads.has(event.head))
-  prove every top in tops {
-    log.has(top) and explains(log, top.seen, top.head.alternatives)
-  }
 
   edit_log.heads_are_the_latest(log, seen, cell)
   prove every top in tops { edit_log.is_latest(log, seen, top) and top.is_in(top.seen) }
@@ -128,7 +125,6 @@ proof fn offers_are_explained(log: [Event], seen: Seen, cell: History) {
     any top in tops { top.head.alternatives.has(each) }
   }
 
-  prove log[0].is_in(seen)
   union_is_explained(log, seen, tops, offered)
 }
 
@@ -178,15 +174,11 @@ proof fn union_is_explained(log: [Event], seen: Seen, tops: [Event], offered: [A
   }
 
   prove keeps_replacements(log, seen, offered)
-  prove offered.has(tops[0].head.alternatives[0])
-  prove keeps_adjustments(log, seen, offered)
   prove every top in tops {
     every event in log {
       if has_no_clash(log, seen, event) { has_no_clash(log, top.seen, event) }
     }
   }
-
-  prove drops_the_replaced(log, seen, offered)
 }
 
 proof fn pool_is_explained(
@@ -198,15 +190,9 @@ proof fn pool_is_explained(
   require explains(log, seen, sources), is_pool_of(pooled, sources)
   claim explains(log, seen, pooled)
 
-  prove invents_nothing(log, seen, pooled)
-  prove keeps_replacements(log, seen, pooled)
-  prove rests_on(pooled, sources[0].origin)
   prove every source in sources {
     every each in source.adjustments { has_adjustment(pooled, source.origin, each) }
   }
-
-  prove keeps_adjustments(log, seen, pooled)
-  prove drops_the_replaced(log, seen, pooled)
 }
 
 pub proof fn alternatives_are_explained(
@@ -226,19 +212,6 @@ pub proof fn alternatives_are_explained(
 proof fn unseen_edit_explains_the_same(log: [Event], seen: Seen, held: [Alternative], next: Event) {
   require explains(log, seen, held), not next.is_in(seen)
   claim explains(log + [next], seen, held)
-
-  prove every event in log {
-    stands(log + [next], seen, event) == stands(log, seen, event)
-  }
-
-  prove every event in log {
-    has_no_clash(log + [next], seen, event) == has_no_clash(log, seen, event)
-  }
-
-  prove invents_nothing(log + [next], seen, held)
-  prove keeps_replacements(log + [next], seen, held)
-  prove keeps_adjustments(log + [next], seen, held)
-  prove drops_the_replaced(log + [next], seen, held)
 }
 
 proof fn one_more_head(log: [Event], next: Event) {
@@ -255,14 +228,6 @@ pub proof fn replacement_is_explained(log: [Event], author_saw: Seen, next: Even
   require explains_every_head(log), comes_next(log, author_saw, next), next.effect == :replace(base)
   require next.head.alternatives == [Alternative { origin: next.head.stamp, base }]
   claim explains_every_head(log + [next])
-
-  prove (log + [next])[log.size] == next
-  prove every event in log {
-    not stands(log + [next], next.seen, event) and not has_no_clash(log + [next], next.seen, event)
-  }
-
-  prove invents_nothing(log + [next], next.seen, next.head.alternatives)
-  prove keeps_replacements(log + [next], next.seen, next.head.alternatives)
 
   one_more_head(log, next)
 }
@@ -285,16 +250,11 @@ pub proof fn adjustment_is_explained(
 
   held = next.head.alternatives
   added = adjustment_of(next)
-  prove (log + [next])[log.size] == next
-  prove every each in before { not has_adjustment(before, each.origin, added) }
   prove every each in before {
     has_base(before, each.origin, each.base) and next.seen.has(each.origin)
   }
 
   adjusting_adds_one(held, before, added)
-  prove every event in log {
-    if stands(log + [next], next.seen, event) { stands(log, author_saw, event) }
-  }
 
   prove every event in log {
     if has_no_clash(log + [next], next.seen, event) { has_no_clash(log, author_saw, event) }
@@ -304,7 +264,6 @@ pub proof fn adjustment_is_explained(
   prove keeps_replacements(log + [next], next.seen, held)
   prove held[0].adjustments.has(added)
   prove keeps_adjustments(log + [next], next.seen, held)
-  prove drops_the_replaced(log + [next], next.seen, held)
   one_more_head(log, next)
 }
 
@@ -342,17 +301,13 @@ pub proof fn replacement_has_its_total(
   origin = event.head.stamp
   later = log.filter(each => is_added_after(seen, origin, each))
   added = later.map(each => adjustment_of(each))
-  prove rests_on(held, origin)
   prove later.all_distinct(each => each.head.stamp)
   if held.first_where(each => each.origin == origin) is some(kept) {
     prove has_base(held, origin, kept.base)
-    prove kept.base == base
     prove every each: Adjustment {
       has_adjustment(held, origin, each) == kept.adjustments.has(each)
     }
 
-    prove every each in kept.adjustments { has_adjustment(held, origin, each) and added.has(each) }
-    prove every each in later { has_adjustment(held, origin, adjustment_of(each)) }
     pooling.same_adjustments_same_sum(kept.adjustments, added)
   }
 }
@@ -360,7 +315,4 @@ pub proof fn replacement_has_its_total(
 pub proof fn no_clash_no_alternative(log: [Event], seen: Seen, held: [Alternative], event: Event) {
   require explains(log, seen, held), held.all_distinct(each => each.origin)
   claim if log.has(event) and has_no_clash(log, seen, event) { held.size == 1 }
-
-  prove drops_the_replaced(log, seen, held)
-  prove if held.size > 1 { held[0].origin != held[1].origin }
 }

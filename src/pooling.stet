@@ -108,7 +108,6 @@ pub proof fn same_adjustments_same_sum(a: [Adjustment], b: [Adjustment]) {
   decreases a.size
 
   if a.last() is some(last) and b.find(last) is some(index) {
-    distinct_without(b, index, each => each)
     same_adjustments_same_sum(a[..a.size - 1], b.without(index))
   }
 }
