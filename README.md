@@ -47,7 +47,7 @@ An AREA is written `3,1 5x2`: the column and row of its top left cell, counted f
 | `sync` | Restarts every node, heals the network, and runs without faults until all have saved every edit. |
 
 ## How it works
-- **A cell** (src/history.stet) keeps its latest edits, each with what the cell held for its author. Merging drops one only if the other side has seen it and moved on.
+- **A cell** (src/history.stet, src/pooling.stet) keeps its latest edits, each with what the cell held for its author. Merging drops one only if the other side has seen it and moved on.
 - **A field** (src/tiling.stet) is cut along each edit's edges, and neighbors with equal histories are rejoined.
 - **A node** (src/replica.stet, src/node.stet) sends its version vector to one peer in each tick, and gets back a patch of the pieces that are news to it. It saves an edit before anyone can hear of it, and refuses a patch that builds on something it lost in a crash.
 - **The simulation** is in src/network.stet and src/cluster.stet. Storage is simulated too, and a save is all or nothing. No file is written.
@@ -56,17 +56,35 @@ Cost follows the pieces and not the cells. On a 43200x21600 grid with three node
 
 ## What's proved
 These hold for all inputs, of calls that return.
+
+**Pieces and patches**
 - A field's pieces always cover its grid exactly once, and nothing outside it.
 - An edit gives each cell of its area the history that the one-cell rule gives, and changes no other cell. A patch that's merged does the same for its cells, and one that's refused changes nothing.
-- A patch holds just the cells with a latest edit that the peer hasn't seen, each of them once.
-- Settling leaves each disputed cell of its area with just the chosen value, unless `pick` names one that the cell lacks, and changes no other cell. So the rest of a disputed area stays disputed. Telling which cells are disputed is only tested.
-- Merging a cell never drops a latest edit that the other node hasn't seen, and never makes one up.
+- A patch holds just the cells with a latest edit that the peer hasn't seen, each of them once. After merging it, a node has seen just what it or the sender had, so a repeat changes nothing.
 - The rectangles that reports are written from cover their window exactly once, and give each cell its own values.
 
+**One cell**
+- A cell has an alternative for each replacement that its latest edits rest on, with the adjustments that they made to it. Its values are what those come to, oldest first and without repeats. It's disputed just when two of them differ.
+- An adjustment moves each of a cell's values by its amount. Two concurrent adjustments of the same history move each by their sum.
+- Settling leaves each disputed cell of its area with just the chosen value, unless `pick` names one that the cell lacks, and changes no other cell. So the rest of a disputed area stays disputed.
+- Merging keeps a latest edit unless the other node has seen it and moved on, drops it if so, and makes none up. Two nodes that merge each other's cell get the same history, and a node that still has a dispute can't bring it back, except by an edit that clashes with the settling.
+
+**Crashes**
+- A node saves at each of its own edits and at every fourth tick, and restarts exactly as it last saved. No tick, crash, restart or `sync` makes it forget an edit that it has saved.
+
+**Whole runs.** These hold of every cell, for any number of nodes that edit, save and crash in any order, while patches are lost, repeated, reordered or given to the wrong node.
+- No stamp is used for two edits, and nobody hears of an edit that its author could lose.
+- Nodes that have seen the same edits have the same history of the cell, and so the same values and disputes.
+- Once a node has seen a replacement, it's among the values until the node sees another that knew of it. Each adjustment that knew of it, and that the node has seen, is added to it once, and no other is. A field's first value counts as a replacement.
+- That's the only value if every other edit that the node has seen was known to the replacement's author, or is an adjustment that knew of it.
+- Once a node has seen an adjustment, it's part of an alternative until the node sees a replacement that knew of it. No alternative has it twice.
+
+The whole-run proofs are in src/any_run.stet, which drives the real nodes and isn't part of the built program. They count `settle` and `pick` as replacements where their author saw a dispute. They stop short of the simulator: that it only takes such steps is tested.
+
 ## What's only tested
-- That the one-cell rules come to the right values and disputes over a whole run, with each adjustment counted once. Every cell is compared with a model that keeps a full log for each cell, while messages are lost, repeated and reordered, and nodes crash.
-- That nodes end up with the same pieces, that no two pieces which could join are left apart, and that rejoining and `sync` come to an end.
-- That a crash loses no edit.
-- Reading scripts, the simulated network, and the text of reports.
+- Exactly which other values a disputed cell has after a whole run, where they rest on a replacement that has itself been replaced. Every cell's values are compared with a model that keeps a full log for each cell, while messages are lost, repeated and reordered, and nodes crash.
+- That nodes which agree on every cell also cut the field into the same rectangles, and that no two pieces which could join are left apart.
+- That every edit reaches every node in the end, and that rejoining and `sync` come to an end.
+- Reading scripts, the simulated network, when nodes crash and restart, and the text of reports, including which cells they mark as disputed.
 
 At run time, a restart checks that each saved patch merges again.
