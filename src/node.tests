@@ -80,3 +80,24 @@ test "a node restarts as it was at its last edit or save" (steps: List<Step>) {
     expect node.restarted().replica == saved
   }
 }
+
+fn Node.old_piece_count(self) -> Int {
+  (@storage.journal + @unsaved).sum(record => match record {
+    :made(_) => 0
+    :merged(patch) => patch.fields[0].size
+  })
+}
+
+test "a node that hears of many adjustments doesn't keep the field as it was after each" {
+  is_saving = each(false, true)
+  var ann = new_node(0), bob = new_node(1)
+  for x in 0..6 { ann.raise(x) }
+  for _ in 0..60 {
+    ann.make(Edit { field: 0, area: grid, action: :add(1) })
+    bob.pull(edit ann)
+    if is_saving { bob.save() }
+  }
+
+  expect bob.height(0) == [61]
+  expect bob.old_piece_count() <= bob.replica.fields[0].pieces.size
+}
