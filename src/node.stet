@@ -8,6 +8,13 @@ pub type Message = ask(Seen) | patch(Patch)
 
 type Record = made(Edit) | merged(Patch)
 
+fn piece_count(records: [Record]) -> Int {
+  records.sum(record => match record {
+    :made(_) => 0
+    :merged(patch) => patch.fields.sum(pieces => pieces.size)
+  })
+}
+
 // What survives a crash: an earlier replica, and what has happened to it since.
 pub type Storage {
   checkpoint: Replica,
@@ -15,6 +22,7 @@ pub type Storage {
   pub readonly saved: ProofOnly<Replica>,
 }
   claim replayed(@checkpoint, @journal) == @saved
+  claim @journal.size <= 64 and piece_count(@journal) <= @saved.piece_count()
 
 // Only claims call this. It's ordinary code because a spec function can't call a method that edits.
 fn after_record(take before: Replica, record: Record) -> Replica? {
@@ -43,6 +51,8 @@ pub type Node {
 }
   claim replayed(@storage.checkpoint, @storage.journal + @unsaved) == @replica
   claim @replica.seen.includes(@storage.saved.seen)
+  // However much it hears, a node doesn't pile up old versions of its fields.
+  claim @unsaved.size <= 64 and piece_count(@unsaved) <= @replica.piece_count()
 
 pub fn Storage.new(take first: Replica) -> Storage {
   claim result.saved == old first

@@ -41,6 +41,8 @@ pub spec fn Replica.has(self, field: FieldId, cell: Cell, value: History) -> Boo
   field < @fields.size and holds(@fields[field].pieces, cell, value)
 }
 
+pub fn Replica.piece_count(self) -> Int { @fields.sum(field => field.pieces.size) }
+
 // The stamp of this node's latest edit.
 pub spec fn Replica.last_stamp(self) -> Stamp { Stamp { time: @seen.time_of(@node), node: @node } }
 
