@@ -39,25 +39,50 @@ spec fn replayed(checkpoint: Replica, records: [Record]) -> Replica? {
   after_record(try replayed(checkpoint, records[..records.size - 1]), last)
 }
 
-// A longer journal is replaced by a new checkpoint, which keeps restarts short.
 const max_journal_size = 64
 const ticks_between_saves = 4
 
-// A running node. `unsaved` has the patches that it has merged since it last saved.
+// A checkpoint is better than many records, which make a restart slow, or than patches with more
+// pieces than it has, which keep old histories in memory.
+fn is_worth_keeping(records: [Record], state: Replica) -> Bool {
+  records.size <= max_journal_size and piece_count(records) <= state.piece_count()
+}
+
+// A running node. `unsaved` has the patches that it has merged since it last saved. It's none once
+// they aren't worth keeping, and the next save is then a checkpoint.
 pub type Node {
   pub readonly replica: Replica,
   pub readonly storage: Storage,
-  unsaved: List<Record> = [],
+  unsaved: List<Record>? = [],
 }
-  claim replayed(@storage.checkpoint, @storage.journal + @unsaved) == @replica
+  claim @storage.can_reach(@replica, @unsaved)
   claim @replica.seen.includes(@storage.saved.seen)
   // However much it hears, a node doesn't pile up old versions of its fields.
-  claim @unsaved.size <= 64 and piece_count(@unsaved) <= @replica.piece_count()
+  claim if @unsaved is some(records) {
+    records.size <= 64 and piece_count(records) <= @replica.piece_count()
+  }
 
 pub fn Storage.new(take first: Replica) -> Storage {
   claim result.saved == old first
 
   Storage { saved: proof_only(first), checkpoint: first }
+}
+
+spec fn Storage.can_reach(self, state: Replica, unsaved: List<Record>?) -> Bool {
+  if unsaved is some(records) { replayed(@checkpoint, @journal + records) == state } else { true }
+}
+
+fn Storage.save(edit self, state: Replica, take unsaved: List<Record>?) {
+  proved require @can_reach(state, unsaved)
+  claim @saved == state
+
+  if take unsaved is some(records) {
+    @journal.append(records)
+    @saved = proof_only(state)
+    if is_worth_keeping(@journal, state) { return }
+  }
+
+  self = Storage(state)
 }
 
 pub fn Node.start(take storage: Storage) -> Node {
@@ -89,9 +114,7 @@ pub fn Node.crash(self) -> Storage {
 pub fn Node.save(edit self) {
   claim @replica == old @replica and @storage.saved == @replica
 
-  @storage.journal.append(@unsaved.take())
-  @storage.saved = proof_only(@replica)
-  if @storage.journal.size > max_journal_size { @storage = Storage(@replica) }
+  @storage.save(@replica, replace(edit @unsaved, []))
 }
 
 // An edit is saved, with all that it has seen, before anyone can hear of it. Otherwise a node could
@@ -100,8 +123,8 @@ pub fn Node.make(edit self, change: Edit) {
   claim after_record(old @replica, :made(change)) == @replica and @storage.saved == @replica
 
   @replica.make(change)
-  @unsaved.push(:made(change))
-  @save()
+  if edit @unsaved is some(records) { records.push(:made(change)) }
+  @storage.save(@replica, replace(edit @unsaved, []))
 }
 
 // Does a tick's chores, and returns the peer to ask for news. Each peer gets its turn.
@@ -130,7 +153,11 @@ pub fn Node.receive(edit self, take message: Message) -> Message? {
   match take message {
     :ask(seen) => :patch(try @replica.patch_for(seen))
     :patch(patch) => {
-      if @replica.merge(patch) is :merged { @unsaved.push(:merged(patch)) }
+      if @replica.merge(patch) is :merged and edit @unsaved is some(records) {
+        records.push(:merged(patch))
+        if not is_worth_keeping(records, @replica) { @unsaved = none }
+      }
+
       none
     }
   }

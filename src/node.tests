@@ -82,7 +82,7 @@ test "a node restarts as it was at its last edit or save" (steps: List<Step>) {
 }
 
 fn Node.old_piece_count(self) -> Int {
-  (@storage.journal + @unsaved).sum(record => match record {
+  (@storage.journal + (@unsaved else [])).sum(record => match record {
     :made(_) => 0
     :merged(patch) => patch.fields[0].size
   })
@@ -100,4 +100,9 @@ test "a node that hears of many adjustments doesn't keep the field as it was aft
 
   expect bob.height(0) == [61]
   expect bob.old_piece_count() <= bob.replica.fields[0].pieces.size
+
+  // Dropping the patches neither saves them early nor loses them from the next save.
+  expect bob.restarted().height(0) == [if is_saving { 61 } else { 0 }]
+  bob.raise(0)
+  expect bob.restarted().height(0) == [62]
 }
