@@ -33,3 +33,11 @@ test "messages can't cross a split, but flow on each side of it" {
   network.cut_off.extend([0, 1])
   expect carry(edit network).size == 10_000
 }
+
+test "a repeated message that a split stops is lost only once" {
+  var network = Network<Int>()
+  network.faults = Faults { repeat: 100 }
+  network.cut_off.add(0)
+  expect carry(edit network).is_empty()
+  expect network.counts == Counts { sent: 10_000, lost: 10_000, repeated: 10_000 }
+}
