@@ -41,3 +41,28 @@ test "a repeated message that a split stops is lost only once" {
   expect carry(edit network).is_empty()
   expect network.counts == Counts { sent: 10_000, lost: 10_000, repeated: 10_000 }
 }
+
+type Delay = Int where 0 <= it <= 3
+type Step = send | tick | split | heal
+
+test "the lost messages are just those of which no copy arrives" (
+  loss: Percent,
+  repeat: Percent,
+  delay: Delay,
+  steps: List<Step>,
+  seed: Int,
+) {
+  var network = Network<Int>(), rng = random.new(seed), arrived = Set<Int>()
+  network.faults = Faults { loss, repeat, delay }
+  for message, step in steps + List.filled(delay + 1, Step.tick) {
+    match step {
+      :send => network.send(Envelope { sender: 0, receiver: 1, message }, edit rng)
+      :tick => arrived.extend(network.tick().map(each => each.message))
+      :split => network.cut_off = Set.of([0])
+      :heal => network.cut_off = Set()
+    }
+  }
+
+  expect network.counts.sent == steps.count(step => step is :send)
+  expect network.counts.lost == network.counts.sent - arrived.size
+}
