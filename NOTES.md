@@ -28,3 +28,4 @@ SPEC.md leaves these open. Each has the answer that the program gives today.
 - A new `split` takes the place of the last one. `send` ignores splits and faults.
 - Numbers in a script have to fit in 64 bits, and their sums are exact beyond that.
 - If any ticks have passed, the last line counts the messages and crashes, and says whether the nodes are in step: all up, and having seen the same edits.
+- In that line, a message counts as lost if chance or a split stopped every copy of it. One that reaches a node that's down is ignored, and doesn't count as lost.

@@ -6,7 +6,7 @@ fn carry(edit network: Network<Int>) -> List<Int> {
   }
 
   for _ in 0..=network.faults.delay { arrived.append(network.tick().map(each => each.message)) }
-  expect network.arriving_at.is_empty()
+  expect network.arriving_at.is_empty() and network.copies_left.is_empty()
   arrived
 }
 
