@@ -6,6 +6,7 @@ pub data Piece<V> { area: Rect, value: V }
 pub type Tiling<V> { pub readonly bounds: Rect, pub readonly pieces: List<Piece<V>> }
   // The pieces cover the grid exactly once, and nothing outside it.
   claim every cell: Cell { coverage(@pieces, cell) == Int(@bounds.has(cell)) }
+  claim every method { @bounds == old @bounds }
 
 // How many of the pieces a cell lies in.
 pub spec fn coverage<V>(pieces: [Piece<V>], cell: Cell) -> Int {
