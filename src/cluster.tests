@@ -22,6 +22,14 @@ test "a node that's down takes no edits, and stays down until it's restarted" {
   expect cluster.corner(1) == [101]
 }
 
+test "restarting a node that's up loses nothing" {
+  var cluster = Cluster(2, grid, first_values, 1)
+  cluster.make(0, raise)
+  cluster.send(0, 1)
+  cluster.restart(1)
+  expect cluster.corner(1) == [101]
+}
+
 test "a node that crashes by chance restarts after 1 to 5 ticks" {
   var cluster = Cluster(1, grid, first_values, 1), downtimes = Set<Int>(), ticks_down = 0
   cluster.crash_chance = 100

@@ -69,6 +69,15 @@ test "clashing replacements are all kept, and equal ones are one value" {
   expect copies.agreed_values() == [1, 2]
 }
 
+test "adjustments of two equal replacements don't add together" {
+  var copies = Copies {}
+  (amount, values) = each((5, "[55]"), (7, "[55, 57]"))
+  for node in [ann, bob] { copies.make(node, :set(50)) }
+  copies.make(ann, :add(5))
+  copies.make(bob, :add(amount))
+  expect "{copies.agreed_values()}" == values
+}
+
 test "adjusting a disputed cell moves every alternative" {
   var copies = clash()
   copies.make(cy, :add(-10))
