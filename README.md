@@ -44,7 +44,7 @@ An AREA is written `3,1 5x2`: the column and row of its top left cell, counted f
 | `faults loss=30 repeat=20 delay=3 crash=5` | Sets the percentages of messages lost and repeated, the most ticks that one is late by, and each node's percent chance of crashing in a tick. Any that's left out is 0. |
 | `split ann bob`, `heal` | Cuts these nodes off from the rest, and joins them again. |
 | `run TICKS` | Lets the nodes talk over the network. |
-| `sync` | Restarts every node, heals the network, and runs without faults until all have saved every edit. |
+| `sync` | Restarts any node that's down, heals the network, and runs without faults until all have saved every edit. |
 
 ## How it works
 - **A cell** (src/history.stet, src/pooling.stet) keeps its latest edits, each with what the cell held for its author. Merging drops one only if the other side has seen it and moved on.
@@ -52,7 +52,7 @@ An AREA is written `3,1 5x2`: the column and row of its top left cell, counted f
 - **A node** (src/replica.stet, src/node.stet) sends its version vector to one peer in each tick, and gets back a patch of the pieces that are news to it. It saves an edit before anyone can hear of it, and refuses a patch that builds on something it lost in a crash.
 - **The simulation** is in src/network.stet and src/cluster.stet. Storage is simulated too, and a save is all or nothing. No file is written.
 
-Cost follows the pieces and not the cells. On a 43200x21600 grid with three nodes, 10,000 random edits of up to 500x500 took about 5 seconds and 35 MB. A piece lists every adjustment since it was last replaced, so deep overlaps cost more: 1,000 adjustments of up to 10000x10000, with no replacement, made 120,000 pieces and took 22 seconds and 1 GB. Every node has its own copy in memory, and there's no limit on the number of nodes or edits but that.
+Cost follows the pieces and not the cells. On a 43200x21600 grid with three nodes, 10,000 random edits of up to 500x500 took about 5 seconds and 35 MB. A piece lists every adjustment since it was last replaced, so deep overlaps cost more: 1,000 adjustments of up to 10000x10000, with no replacement and one in each tick, took 27 seconds and 0.7 GB, and 2,000 took 4 minutes and 5 GB. Each edit also looks through all of its field's pieces, so 100,000 small edits, with no ticks between them, took 30 seconds. Every node has its own copy in memory, and there's no limit on the number of nodes or edits but that.
 
 ## What's proved
 These hold for all inputs, of calls that return.
@@ -71,6 +71,7 @@ These hold for all inputs, of calls that return.
 
 **Crashes**
 - A node saves at each of its own edits and at every fourth tick, and restarts exactly as it last saved. No tick, crash, restart or `sync` makes it forget an edit that it has saved.
+- Old patches don't pile up. A node keeps at most 64 saved ones and 64 unsaved ones, and neither set has more pieces than the fields that it leads to. That limits pieces, and not bytes.
 
 **Whole runs.** These hold of every cell, for any number of nodes that edit, save and crash in any order, while patches are lost, repeated, reordered or given to the wrong node.
 - No stamp is used for two edits, and nobody hears of an edit that its author could lose.
@@ -85,6 +86,6 @@ The whole-run proofs are in src/any_run.stet, which drives the real nodes and is
 - Exactly which other values a disputed cell has after a whole run, where they rest on a replacement that has itself been replaced. Every cell's values are compared with a model that keeps a full log for each cell, while messages are lost, repeated and reordered, and nodes crash.
 - That nodes which agree on every cell also cut the field into the same rectangles, and that no two pieces which could join are left apart.
 - That every edit reaches every node in the end, and that rejoining and `sync` come to an end.
-- Reading scripts, the simulated network, when nodes crash and restart, and the text of reports, including which cells they mark as disputed.
+- Reading scripts, the simulated network, when nodes crash and restart, the counts of messages, and the text of reports, including which cells they mark as disputed.
 
 At run time, a restart checks that each saved patch merges again.
