@@ -1,30 +1,35 @@
 # Notes
 
 ## Open questions
-SPEC.md leaves these open. Each has the answer that the program gives today.
+The spec and its tickets leave these open. Each has the answer that the program gives today.
 
-- **Which value does a disputed cell have?** The one that rests on the oldest replacement. So where a replacement clashes with an adjustment, the adjusted value stands and the replacement is the alternative.
-- **Is it a dispute if clashing edits come to the same number?** No, so two people who settle a dispute in the same way don't start another.
-- **Do adjustments add together if they rest on different replacements of the same number?** No. If ann and bob each set a cell to 50 and add 5, unaware of each other, it's 55 and isn't disputed, so nothing warns that one +5 doesn't show. If bob adds 7 instead, it's "55 or 57". The other choices are to make it 60, or to call it a dispute.
-- **What does an adjustment do to a cell that's already disputed?** It moves every alternative, and the cell stays disputed.
-- **Can an adjustment that was replaced come back?** Only as part of an alternative, when someone else made a further adjustment on top of it without knowing of the replacement.
-- **May old adjustments be folded into one number?** They aren't, so `pieces` can name every edit behind a value. But a few thousand large adjustments on top of each other take minutes and gigabytes (README.md has figures). Folding those that every node has saved would cut that, and `pieces` would no longer list them.
+- **What should `write` do with a value beyond 64 bits?** Sums are exact, but such a map couldn't be read back. So it counts as a file that can't be written: nothing is written, the message names a cell, and the run stops with 2.
+- **May a value that isn't a hole be written as the `NODATA_value`?** Yes. If adjustments bring a cell to just that number, later ones still move it, but a map that's written meanwhile has a hole there for whoever reads it.
+- **Should a script be kept inside the working folder?** It isn't. A path may be absolute or use `..`, so a script can replace any file that its user can.
 
 ## Rules that must always hold
 1. Every cell of a field lies in exactly one piece, and no piece leaves the grid.
-2. A cell's value, and whether it's disputed, are what tracking that cell alone would give.
+2. A cell's value, and whether it's disputed, are what tracking that cell alone, from its own first number, would give.
 3. My edit is never thrown away by someone who hadn't seen it. Adjustments add together, each of them once, and a replacement that clashes is kept as an alternative.
 4. Settling part of a disputed area changes nothing else, so the rest stays disputed.
 5. Nodes that have heard of the same edits hold the same pieces, however messages were lost, repeated or reordered.
 6. A crash never loses an edit that was made.
-7. Neighboring cells with one history share a piece, so the cost follows the edits and not the size of the grid.
+7. Neighboring cells with one history share a piece, so the cost follows the edits and not the size of the grid. However rough a map is, it's one piece while it's untouched, or adjusted all over.
+8. A written map never hides a dispute that its writer could see, and reads back as exactly the writer's values.
+9. A file is replaced whole or not at all.
 
 ## Other rules
+- A disputed cell has the value that rests on the oldest replacement. So where a replacement clashes with an adjustment, the adjusted value stands and the replacement is the alternative.
+- Clashing edits that come to the same number aren't a dispute.
+- Adjustments don't add together if they rest on different replacements, even of the same number. If ann and bob each set a cell to 50 and add 5, unaware of each other, it's 55 and isn't disputed.
+- An adjustment of a disputed cell moves every alternative but a hole. So it only starts or ends a dispute by moving a value off or onto a hole's number.
+- An adjustment that was replaced comes back only as part of an alternative, when someone else made a further adjustment on top of it without knowing of the replacement.
+- Old adjustments are never folded into one number, so `pieces` can name every edit behind a value.
 - Of two replacements, the older is the one with the lower logical time, which `pieces` prints as in `ann@3`. In a tie, it's the one whose node is listed first.
 - Settling is a replacement, so it can clash with an edit that its author hadn't seen.
 - `pick` leaves a cell disputed if it has fewer values than the number that was picked.
 - Adjusting by 0, or setting a cell to the value that it has, is still an edit and can clash.
-- A line that edits, prints or sends at a node that's down is skipped. The output says so, and the exit code is still 0.
+- A line that edits, prints or sends at a node that's down is skipped. The output says so, and the exit code is still 0, unless the line is a `write`.
 - A node saves at each of its own edits, at every fourth tick and at the end of `sync`. A crash loses what it has heard since, even by `send`, until it hears that again.
 - A node that crashes by chance restarts after 1 to 5 ticks. One that a script crashes stays down until `restart` or `sync`.
 - `restart` does nothing to a node that's up.
@@ -32,3 +37,8 @@ SPEC.md leaves these open. Each has the answer that the program gives today.
 - Numbers in a script have to fit in 64 bits, and their sums are exact beyond that.
 - If any ticks have passed, the last line counts the messages and crashes, and says whether the nodes are in step: all up, and having seen the same edits.
 - In that line, a message counts as lost if chance or a split stopped every copy of it. One that reaches a node that's down is ignored, and doesn't count as lost.
+- A picked `map+5` is still a hole where the map has one, and nowhere else. A picked plain number is a hole if it's the `NODATA_value`.
+- A map's header ends at the first line that doesn't begin with a letter. Blank lines and a byte-order mark are dropped.
+- A keyword may be repeated, but `ncols`, `nrows` and `NODATA_value` have to give the same number each time.
+- A script's own mistakes are reported before any map is read, and then the first map that's bad or unreadable.
+- A file's name is one word of the script, so it has no spaces or `#`. After `from`, `-` is just a file's name.
