@@ -2,6 +2,7 @@
 // order, and get any patch that a node could ever have sent, any number of times. The program
 // doesn't use this module. Its claims fail if a change to the nodes' rules breaks them.
 import ./edit_log { Effect, Event, is_causal, tracks }
+import ./form { Form, Ground, no_map }
 import ./history { Action, Head, History }
 import ./log_values { added_after, explains, explains_every_head, has_no_clash, stands }
 import ./node { Node, Storage }
@@ -62,27 +63,29 @@ pub proof fn nodes_agree(run: Run, one: Replica, ours: History, other: Replica, 
 }
 
 // A replacement that nobody has knowingly replaced is among the values, with each adjustment that
-// knew of it added once. If it clashes with no other edit, that's the only value. The field's first
-// value counts as a replacement.
+// knew of it added once, unless it's a hole. If it clashes with no other edit, that's the only
+// value. The field's first value counts as a replacement.
 pub proof fn replacements_are_kept(
   run: Run,
   state: Replica,
   cell: History,
   event: Event,
-  base: i128,
+  base: Form,
+  ground: Ground,
 ) {
   require run.has_had(state, cell), run.log.has(event)
   require event.effect == :replace(base), stands(run.log, state.seen, event)
 
-  spec total = base + added_after(run.log, state.seen, event.head.stamp)
-  claim if cell.values() returns values {
+  spec added = added_after(run.log, state.seen, event.head.stamp)
+  spec total = base.total(ground) + if base.is_hole(ground) { 0 } else { added }
+  claim if cell.values(ground) returns values {
     (any value in values { value == total })
       and (values.size == 1 or not has_no_clash(run.log, state.seen, event))
   }
 
   held = cell.alternatives()
   log_values.alternatives_are_explained(run.log, state.seen, cell, held)
-  log_values.replacement_has_its_total(run.log, state.seen, held, event, base)
+  log_values.replacement_has_its_total(run.log, state.seen, held, event, base, ground)
   log_values.no_clash_no_alternative(run.log, state.seen, held, event)
 }
 
@@ -109,7 +112,7 @@ pub proof fn adjustments_are_kept(
 pub fn Run.new(node_count: Size, grid: Rect, first_values: [Int], place: Place) -> Run {
   require place.field < first_values.size and grid.has(place.cell)
 
-  first = first_values[place.field]
+  first = Form.plain(first_values[place.field])
   states = List.filled_by(node_count, id => Replica(id, grid, first_values))
   start = Event { head: History(first).heads[0], seen: Seen(), effect: :replace(first) }
   Run { place, nodes: states.map(state => Node.start(Storage(state))), states, log: [start] }
@@ -180,11 +183,11 @@ fn hear(edit receiver: Node, sender: Replica, question: Seen) {
 }
 
 // What an edit does to a cell with these values, if it does anything.
-fn effect_of(action: Action, values: [i128]) -> Effect? {
+fn effect_of(action: Action, values: [Form]) -> Effect? {
   match action {
-    :set(value) => :replace(value)
+    :set(value) => :replace(:plain(value))
     :add(amount) => :adjust(amount)
-    :settle(value) if values.size > 1 => :replace(value)
+    :settle(value) if values.size > 1 => :replace(:plain(value))
     :pick(index) if values.size > max(index, 1) => :replace(values[index])
     :settle(_) | :pick(_) => none
   }
@@ -208,9 +211,9 @@ pub fn Run.make(edit self, id: NodeId, change: Edit) {
   prove edit_log.see_the_same(@log, author_saw, state.seen)
   prove authors_have_saved(@nodes, state.seen)
   is_touched = change.field == @place.field and change.area.has(@place.cell)
-  expected = if is_touched { before.after(stamp, change.action) } else { copy before }
+  expected = if is_touched { before.after(stamp, change.action, no_map) } else { copy before }
   prove edited == expected
-  if is_touched and effect_of(change.action, before.values()) is some(effect) {
+  if is_touched and effect_of(change.action, before.forms(no_map)) is some(effect) {
     next = Event { head: edited.heads[0], seen: state.seen, effect }
     prove edit_log.comes_next(@log, author_saw, next)
     match effect {

@@ -5,7 +5,9 @@ fn new_run() -> Run {
   Run(3, grid, [100], Place { field: 0, cell: Cell { x: 1, y: 1 } })
 }
 
-fn Run.values_at(self, id: NodeId) -> List<i128> { @place.history_at(@nodes[id].replica).values() }
+fn Run.values_at(self, id: NodeId) -> List<i128> {
+  @place.history_at(@nodes[id].replica).values(no_map)
+}
 
 test "a run can reach a dispute, settle it, and hear of it again" {
   var run = new_run()

@@ -1,5 +1,6 @@
 // The slow way that pieces have to match: every cell has its own log of every edit, and every edit
 // lists all those that its author had seen. It has no pieces, patches or merging.
+import ./form { no_map }
 import ./rect { Cell }
 import ./replica { Edit, Replica }
 import ./small_grid { cells_of, grid }
@@ -135,8 +136,8 @@ pub fn Model.check(self, actual: Replica) {
     holders = actual.fields[field].pieces.filter(piece => piece.area.has(cell))
     expect holders.size == 1
     values = log.values(names)
-    expect holders[0].value.values() == values
-    expect holders[0].value.is_disputed() == (values.size > 1)
+    expect holders[0].value.values(no_map) == values
+    expect holders[0].value.is_disputed(no_map) == (values.size > 1)
     log.check_no_harm(names, values)
   }
 }

@@ -1,11 +1,12 @@
 import ./cell_model { Model, first_values }
+import ./form { no_map }
 import ./rect { Cell }
 import ./small_grid { area_at, grid, random_action, random_corners }
 
 const raise = Edit { field: 0, area: area_at(0, 0, 1, 1), action: :add(1) }
 
 fn Cluster.corner(self, id: NodeId) -> List<i128>? {
-  @replica_of(id).fields[0].at(Cell { x: 0, y: 0 })?.values()
+  @replica_of(id).fields[0].at(Cell { x: 0, y: 0 })?.values(no_map)
 }
 
 test "a node that's down takes no edits, and stays down until it's restarted" {

@@ -1,10 +1,11 @@
 // Tracks one cell alone, for proofs: a log of every edit that any node has made of it, and what
 // each one's author had seen. A node keeps no such log, but its history is just what the log gives.
+import ./form { Form }
 import ./history { Head, History, merged }
 import ./history_laws { same_heads }
 import ./version { Seen, Stamp }
 
-pub type Effect = replace(i128) | adjust(Int)
+pub type Effect = replace(Form) | adjust(Int)
 
 // `seen` is what the author had seen, including this edit.
 pub data Event { head: Frozen<Head>, seen: Seen, effect: Effect }

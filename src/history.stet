@@ -1,7 +1,9 @@
 // The rules for one cell. Nothing here knows about rectangles: a piece is just many cells whose
 // histories are equal.
+import ./form { Form, Ground, first_of_each }
 import ./pooling {
-  Adjustment, Alternative, is_adjusted, is_oldest_first, is_plain_replacement, is_pool_of, pool,
+  Adjustment, Alternative, has_hole, is_adjusted, is_moved, is_oldest_first, is_plain_replacement,
+  is_pool_of, pool,
 }
 import ./version { Seen, Stamp }
 
@@ -32,12 +34,12 @@ pub type Action =
   | settle(Int)  // replaces the value, but only of a disputed cell
   | pick(Size)   // settles on the value at this index, if the cell is disputed and has one there
 
-pub fn History.new(value: Int) -> History { replaced(version.start, value) }
+pub fn History.new(first: Form) -> History { replaced(version.start, first) }
 
-fn replaced(stamp: Stamp, value: i128) -> History {
-  claim result.values() == [value]
+fn replaced(stamp: Stamp, base: Form) -> History {
+  claim every ground: Ground { result.values(ground) == [base.value(ground)] }
 
-  with_one_head(stamp, [Alternative { origin: stamp, base: value }])
+  with_one_head(stamp, [Alternative { origin: stamp, base }])
 }
 
 fn with_one_head(stamp: Stamp, take alternatives: List<Alternative>) -> History {
@@ -71,20 +73,47 @@ pub fn History.alternatives(self) -> List<Alternative> {
   pooled.sorted_by(each => each.origin)
 }
 
-// Returns the cell's value, followed by each different value that it might have instead.
-pub fn History.values(self) -> List<i128> {
-  claim if @alternatives() is [only] { result == [only.value()] }
+// Returns the form of each alternative, which is the same for all the cells of a piece.
+pub fn History.all_forms(self, no_data: Int?) -> List<Form> {
   claim @alternatives() returns _
-  claim result == without_repeats(@alternatives().map(each => each.total()))
-
-  // A replacement is among them, whatever it clashes with.
-  claim every origin: Stamp, value: i128 {
-    if is_plain_replacement(offered_by(@heads), origin, value) { result.has(value) }
+  claim every ground: Ground {
+    if ground.no_data == no_data {
+      result.map(each => each.total(ground)) == @alternatives().map(each => each.total(ground))
+    }
   }
 
-  var values = List<i128>()
-  for alternative in @alternatives() { values.push_unique(alternative.value()) }
+  @alternatives().map(each => each.form(no_data))
+}
+
+// Returns the form of each of the cell's values. Where alternatives come to the same number, the
+// oldest gives the form.
+pub fn History.forms(self, ground: Ground) -> List<Form> {
+  form.distinct(@all_forms(ground.no_data), ground)
+}
+
+// Returns the cell's value, followed by each different value that it might have instead.
+pub fn History.values(self, ground: Ground) -> List<i128> {
+  claim if @alternatives() is [only] { result is [value] and value == only.total(ground) }
+  claim @alternatives() returns _
+  claim result == without_repeats(@alternatives().map(each => each.total(ground)))
+  claim @forms(ground) returns _
+  claim result == @forms(ground).map(each => each.total(ground))
+
+  // A replacement is among them, whatever it clashes with.
+  claim every origin: Stamp, base: Form {
+    if is_plain_replacement(offered_by(@heads), origin, base) {
+      any value in result { value == base.total(ground) }
+    }
+  }
+
+  values = @forms(ground).map(each => each.value(ground))
+  proof one_form_for_each_number(@all_forms(ground.no_data), ground)
   values
+}
+
+proof fn one_form_for_each_number(forms: [Form], ground: Ground) {
+  claim first_of_each(forms, ground).map(each => each.total(ground))
+    == without_repeats(forms.map(each => each.total(ground)))
 }
 
 // The first of each number, in the order that they come.
@@ -98,17 +127,19 @@ pub spec fn without_repeats(numbers: [Int]) -> [Int] {
   if earlier.has(last) { earlier } else { earlier + [last] }
 }
 
-pub fn History.is_disputed(self) -> Bool {
+pub fn History.is_disputed(self, ground: Ground) -> Bool {
   claim result == any one in @alternatives() {
-    any other in @alternatives() { one.total() != other.total() }
+    any other in @alternatives() { one.total(ground) != other.total(ground) }
   }
 
   // So it's disputed if a replacement clashes with anything that comes to another number.
-  claim every origin: Stamp, value: i128 {
-    if is_plain_replacement(offered_by(@heads), origin, value) { result == (@values() != [value]) }
+  claim every origin: Stamp, base: Form {
+    if is_plain_replacement(offered_by(@heads), origin, base) {
+      result == (@values(ground) != [base.value(ground)])
+    }
   }
 
-  @values().size > 1
+  @values(ground).size > 1
 }
 
 pub fn History.is_news_to(self, seen: Seen) -> Bool {
@@ -118,11 +149,21 @@ pub fn History.is_news_to(self, seen: Seen) -> Bool {
 }
 
 // Returns the history after an edit by someone who has seen all of this one.
-pub fn History.after(self, stamp: Stamp, action: Action) -> History {
-  claim if action is :set(value) and result.values() returns values { values == [i128(value)] }
+pub fn History.after(self, stamp: Stamp, action: Action, ground: Ground) -> History {
+  claim if action is :set(value) and result.values(ground) returns values {
+    values == [i128(value)]
+  }
 
-  // An adjustment moves each value by its amount, so it neither starts a dispute nor ends one.
-  claim if action is :add(amount) and @values() returns before and result.values() returns values {
+  // An adjustment moves each value but a hole by its amount. So where there's no hole, it neither
+  // starts a dispute nor ends one.
+  claim if action is :add(amount) {
+    is_moved(result.alternatives(), @alternatives(), amount, ground)
+  }
+
+  claim if action is :add(amount)
+      and not has_hole(@alternatives(), ground)
+      and @values(ground) returns before
+      and result.values(ground) returns values {
     values == before.map(value => value + amount)
   }
 
@@ -132,41 +173,54 @@ pub fn History.after(self, stamp: Stamp, action: Action) -> History {
   }
 
   // Settling ends a dispute with the value that was chosen, and does nothing else.
-  claim if action is :settle(value) and @is_disputed() and result.values() returns values {
+  claim if action is :settle(value)
+      and @is_disputed(ground)
+      and result.values(ground) returns values {
     values == [i128(value)]
   }
 
-  claim if action is :pick(index) and @is_disputed() and result.values() returns values {
-    if index < @values().size { values == [@values()[index]] } else { result == self }
+  claim if action is :pick(index)
+      and @is_disputed(ground)
+      and result.values(ground) returns values {
+    if index < @values(ground).size { values == [@values(ground)[index]] } else { result == self }
   }
 
-  claim if action is :settle(_) | :pick(_) and not @is_disputed() { result == self }
+  // A picked value keeps its form, so cells with different numbers can still share a history.
+  claim if action is :pick(index) and @forms(ground) returns forms and forms.size > max(index, 1) {
+    result.heads is [head]
+      and head.alternatives == [Alternative { origin: stamp, base: forms[index] }]
+  }
+
+  claim if action is :settle(_) | :pick(_) and not @is_disputed(ground) { result == self }
 
   // Any other edit takes the place of all the heads.
   claim (action is :settle(_) | :pick(_) and result == self)
     or (result.heads is [head] and head.stamp == stamp)
 
   match action {
-    :set(value) => replaced(stamp, value)
+    :set(value) => replaced(stamp, :plain(value))
     :add(amount) => @adjusted(Adjustment { stamp, amount })
-    :settle(value) if @is_disputed() => replaced(stamp, value)
-    :pick(index) if @is_disputed() and @values().get(index) is some(value) => replaced(stamp, value)
-    :settle(_) | :pick(_) => self
+    :settle(_) | :pick(_) => @settled(stamp, action, @forms(ground))
+  }
+}
+
+// Returns the history after settling a cell whose values have these forms.
+pub fn History.settled(self, stamp: Stamp, action: Action, forms: [Form]) -> History {
+  if forms.size <= 1 { return self }
+  match action {
+    :settle(value) => replaced(stamp, :plain(value))
+    :pick(index) if forms.get(index) is some(picked) => replaced(stamp, picked)
+    else => self
   }
 }
 
 fn History.adjusted(self, adjustment: Adjustment) -> History {
-  claim if result.values() returns values {
-    values == @values().map(value => value + adjustment.amount)
-  }
+  claim is_adjusted(result.alternatives(), @alternatives(), [adjustment])
 
   var alternatives = @alternatives()
-  spec totals = alternatives.map(each => each.total())
   for edit alternative in alternatives { alternative.adjustments.push(adjustment) }
 
   prove is_oldest_first(alternatives)
-  prove alternatives.map(each => each.total()) == totals.map(total => total + adjustment.amount)
-  proof moving_keeps_repeats(totals, adjustment.amount)
   with_one_head(adjustment.stamp, alternatives)
 }
 

@@ -1,8 +1,9 @@
 // Proved rules that compare several calls of the one-cell rules. None of this is built.
+import ./form { Ground }
 import ./history { Action, History, merged }
 import ./pooling {
-  Adjustment, Alternative, counts_once, has_adjustment, is_adjusted, is_oldest_first, is_pool_of,
-  rests_on,
+  Adjustment, Alternative, counts_once, has_adjustment, has_hole, is_adjusted, is_moved,
+  is_oldest_first, is_pool_of, rests_on,
 }
 import ./version { Seen, Stamp }
 
@@ -28,27 +29,29 @@ pub proof fn old_news_undoes_nothing(
   stamp: Stamp,
   action: Action,
   we_saw: Seen,
+  ground: Ground,
 ) {
   require before.fits(they_saw), not they_saw.has(stamp)
   require we_saw.has_all(they_saw), we_saw.has(stamp)
-  claim if before.after(stamp, action) returns edited {
+  claim if before.after(stamp, action, ground) returns edited {
     merged(edited, we_saw, before, they_saw) == edited
       and merged(before, they_saw, edited, we_saw) == edited
   }
 
-  edited = before.after(stamp, action)
+  edited = before.after(stamp, action, ground)
   same_heads(merged(edited, we_saw, before, they_saw), edited)
   merging_agrees(edited, we_saw, before, they_saw)
 }
 
-// Two concurrent adjustments move each of a cell's values by their sum. Earlier ones, which both
-// nodes have, still count once.
+// Two concurrent adjustments move each of a cell's values but a hole by their sum. Earlier ones,
+// which both nodes have, still count once.
 pub proof fn adjustments_add_together(
   before: History,
   ours: Adjustment,
   we_saw: Seen,
   theirs: Adjustment,
   they_saw: Seen,
+  ground: Ground,
 ) {
   require we_saw.has(ours.stamp), not they_saw.has(ours.stamp)
   require they_saw.has(theirs.stamp), not we_saw.has(theirs.stamp)
@@ -57,16 +60,18 @@ pub proof fn adjustments_add_together(
     not each.adjustments.has(ours) and not each.adjustments.has(theirs)
   }
 
-  claim if before.values() returns earlier
-      and before.after(ours.stamp, :add(ours.amount)) returns here
-      and before.after(theirs.stamp, :add(theirs.amount)) returns there
+  claim if before.values(ground) returns earlier
+      and before.after(ours.stamp, :add(ours.amount), ground) returns here
+      and before.after(theirs.stamp, :add(theirs.amount), ground) returns there
       and merged(here, we_saw, there, they_saw) returns both
-      and both.values() returns values {
-    values == earlier.map(value => value + ours.amount + theirs.amount)
+      and both.values(ground) returns values {
+    is_moved(both.alternatives(), before.alternatives(), ours.amount + theirs.amount, ground)
+      and (has_hole(before.alternatives(), ground)
+        or values == earlier.map(value => value + ours.amount + theirs.amount))
   }
 
-  here = before.after(ours.stamp, :add(ours.amount))
-  there = before.after(theirs.stamp, :add(theirs.amount))
+  here = before.after(ours.stamp, :add(ours.amount), ground)
+  there = before.after(theirs.stamp, :add(theirs.amount), ground)
   both = merged(here, we_saw, there, they_saw)
   prove both.heads.has(here.heads[0]) and both.heads.has(there.heads[0])
   pool_has_both(
@@ -77,9 +82,10 @@ pub proof fn adjustments_add_together(
     there.heads[0].alternatives,
     ours,
     theirs,
+    ground,
   )
   history.moving_keeps_repeats(
-    before.alternatives().map(each => each.total()),
+    before.alternatives().map(each => each.total(ground)),
     ours.amount + theirs.amount,
   )
 }
@@ -92,6 +98,7 @@ proof fn pool_has_both(
   there: [Alternative],
   ours: Adjustment,
   theirs: Adjustment,
+  ground: Ground,
 ) {
   require is_pool_of(pooled, sources), is_oldest_first(pooled), is_oldest_first(before)
   require every each in sources { here.has(each) or there.has(each) }
@@ -102,8 +109,7 @@ proof fn pool_has_both(
     not each.adjustments.has(ours) and not each.adjustments.has(theirs)
   }
 
-  claim pooled.map(each => each.total())
-    == before.map(each => each.total()).map(total => total + (ours.amount + theirs.amount))
+  claim is_moved(pooled, before, ours.amount + theirs.amount, ground)
 
   prove counts_once(here) and counts_once(there)
   prove counts_once(pooled)
@@ -121,7 +127,9 @@ proof fn pool_has_both(
     (a, b) => a < b,
   )
   prove every index in 0..before.size {
-    pooled[index].total() == before[index].total() + ours.amount + theirs.amount
+    pooled[index].total(ground)
+      == before[index].total(ground)
+        + if before[index].base.is_hole(ground) { 0 } else { ours.amount + theirs.amount }
   } by {
     prove pooled[index].origin == before[index].origin
     prove pooled[index].base == before[index].base

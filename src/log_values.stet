@@ -1,6 +1,7 @@
 // What a cell's full log says of its values. These rules are worked out from each edit's effect and
 // what its author had seen, with no heads, pooling or merging, in case those share a mistake.
 import ./edit_log { Event, comes_next, is_causal, see_the_same, tracks }
+import ./form { Form, Ground }
 import ./history { History, offered_by }
 import ./pooling {
   Adjustment, Alternative, counts_once, has_adjustment, has_base, is_adjusted, is_pool_of, rests_on,
@@ -43,7 +44,7 @@ pub spec fn has_no_clash(log: [Event], seen: Seen, replacement: Event) -> Bool {
 
 spec fn invents_nothing(log: [Event], seen: Seen, held: [Alternative]) -> Bool {
   counts_once(held)
-    and (every origin: Stamp, base: i128 {
+    and (every origin: Stamp, base: Form {
       if has_base(held, origin, base) {
         any event in log {
           event.is_in(seen) and event.head.stamp == origin and event.effect == :replace(base)
@@ -224,7 +225,7 @@ proof fn one_more_head(log: [Event], next: Event) {
   }
 }
 
-pub proof fn replacement_is_explained(log: [Event], author_saw: Seen, next: Event, base: i128) {
+pub proof fn replacement_is_explained(log: [Event], author_saw: Seen, next: Event, base: Form) {
   require explains_every_head(log), comes_next(log, author_saw, next), next.effect == :replace(base)
   require next.head.alternatives == [Alternative { origin: next.head.stamp, base }]
   claim explains_every_head(log + [next])
@@ -272,7 +273,7 @@ proof fn adjusting_adds_one(after: [Alternative], before: [Alternative], added: 
   require every each in before { not each.adjustments.has(added) }
   claim counts_once(after)
   claim every origin: Stamp { rests_on(after, origin) == rests_on(before, origin) }
-  claim every origin: Stamp, base: i128 {
+  claim every origin: Stamp, base: Form {
     has_base(after, origin, base) == has_base(before, origin, base)
   }
 
@@ -287,7 +288,8 @@ pub proof fn replacement_has_its_total(
   seen: Seen,
   held: [Alternative],
   event: Event,
-  base: i128,
+  base: Form,
+  ground: Ground,
 ) {
   require is_causal(log),
     log.all_distinct(each => each.head.stamp),
@@ -295,7 +297,9 @@ pub proof fn replacement_has_its_total(
     held.all_distinct(each => each.origin)
   require log.has(event), event.effect == :replace(base), stands(log, seen, event)
   claim any each in held {
-    each.total() == base + added_after(log, seen, event.head.stamp)
+    each.total(ground)
+      == base.total(ground)
+        + if base.is_hole(ground) { 0 } else { added_after(log, seen, event.head.stamp) }
   }
 
   origin = event.head.stamp

@@ -1,3 +1,4 @@
+import ./form { no_map }
 import ./history { Action }
 import ./rect { Cell }
 import ./small_grid { Corners, area_at, grid }
@@ -10,7 +11,9 @@ fn Node.raise(edit self, x: Int) {
   @make(Edit { field: 0, area: area_at(x, 0, 1, 1), action: :add(1) })
 }
 
-fn Node.height(self, x: Int) -> List<i128>? { @replica.fields[0].at(Cell { x, y: 0 })?.values() }
+fn Node.height(self, x: Int) -> List<i128>? {
+  @replica.fields[0].at(Cell { x, y: 0 })?.values(no_map)
+}
 
 fn Node.pull(edit self, edit peer: Node) {
   if peer.receive(@ask()) is some(reply) { expect @receive(reply) is none }

@@ -1,4 +1,5 @@
 // The things that a cell might hold, and how concurrent adjustments of one of them add together.
+import ./form { Form, Ground }
 import ./version { Stamp }
 
 pub data Adjustment { stamp: Stamp, amount: Int }
@@ -6,14 +7,37 @@ pub data Adjustment { stamp: Stamp, amount: Int }
 pub Adjustment is Ordered
 
 // One thing that a cell might hold: a replacement, and the adjustments that were made on top of it.
-pub data Alternative { origin: Stamp, base: i128, adjustments: List<Adjustment> = [] }
+pub data Alternative { origin: Stamp, base: Form, adjustments: List<Adjustment> = [] }
 
-pub spec fn Alternative.total(self) -> Int { @base + @adjustments.sum(each => each.amount) }
+// Adjustments don't move a value that rests on a hole.
+pub spec fn Alternative.total(self, ground: Ground) -> Int {
+  @base.total(ground)
+    + if @base.is_hole(ground) { 0 } else { @adjustments.sum(each => each.amount) }
+}
 
-pub fn Alternative.value(self) -> i128 {
-  claim result == @total()
+pub fn Alternative.form(self, no_data: Int?) -> Form {
+  claim every ground: Ground {
+    if ground.no_data == no_data { result.total(ground) == @total(ground) }
+  }
 
-  @base + @adjustments.sum(each => i128(each.amount))
+  @base.adjusted(@adjustments.sum(each => i128(each.amount)), no_data)
+}
+
+pub spec fn has_hole(alternatives: [Alternative], ground: Ground) -> Bool {
+  any each in alternatives { each.base.is_hole(ground) }
+}
+
+// Says whether each alternative but a hole has moved by this amount.
+pub spec fn is_moved(
+  after: [Alternative],
+  before: [Alternative],
+  amount: Int,
+  ground: Ground,
+) -> Bool {
+  after.size == before.size and every index, each in before {
+    after[index].total(ground)
+      == each.total(ground) + if each.base.is_hole(ground) { 0 } else { amount }
+  }
 }
 
 // Says whether one of the alternatives rests on this replacement.
@@ -21,7 +45,7 @@ pub spec fn rests_on(alternatives: [Alternative], origin: Stamp) -> Bool {
   any each in alternatives { each.origin == origin }
 }
 
-pub spec fn has_base(alternatives: [Alternative], origin: Stamp, base: i128) -> Bool {
+pub spec fn has_base(alternatives: [Alternative], origin: Stamp, base: Form) -> Bool {
   any each in alternatives { each.origin == origin and each.base == base }
 }
 
@@ -42,7 +66,7 @@ pub spec fn counts_once(alternatives: [Alternative]) -> Bool {
 }
 
 // Says whether the alternatives include this replacement, and none makes anything else of it.
-pub spec fn is_plain_replacement(alternatives: [Alternative], origin: Stamp, base: i128) -> Bool {
+pub spec fn is_plain_replacement(alternatives: [Alternative], origin: Stamp, base: Form) -> Bool {
   rests_on(alternatives, origin) and every each in alternatives {
     each.origin != origin or each == Alternative { origin, base }
   }
@@ -88,7 +112,7 @@ pub proof fn replacement_is_kept(
   pooled: [Alternative],
   sources: [Alternative],
   origin: Stamp,
-  base: i128,
+  base: Form,
 ) {
   about is_pool_of(pooled, sources), is_plain_replacement(sources, origin, base)
 

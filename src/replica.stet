@@ -1,4 +1,5 @@
 // One node's copy of the fields, and the patches that bring another copy up to date.
+import ./form { no_map }
 import ./history { Action, History }
 import ./rect { Cell, Rect }
 import ./tiling { Piece, Tiling, coverage, holds }
@@ -26,13 +27,15 @@ pub type Replica {
 pub fn Replica.new(node: NodeId, grid: Rect, first_values: [Int]) -> Replica {
   claim result.node == node and result.seen == Seen() and result.fields.size == first_values.size
   claim every field, value in first_values {
-    every cell: Cell { result.has(field, cell, History(value)) == grid.has(cell) }
+    every cell: Cell {
+      result.has(field, cell, History(:plain(value))) == grid.has(cell)
+    }
   }
 
   Replica {
     node,
     seen: Seen(),
-    fields: first_values.map(value => Tiling.filled(grid, History(value))),
+    fields: first_values.map(value => Tiling.filled(grid, History(:plain(value)))),
   }
 }
 
@@ -63,7 +66,7 @@ pub fn Replica.make(edit self, change: Edit) {
   // Each cell of the area changes as it would alone.
   claim every cell: Cell, before: History {
     if change.area.has(cell) and (old self).has(change.field, cell, before) {
-      @has(change.field, cell, before.after(@last_stamp(), change.action))
+      @has(change.field, cell, before.after(@last_stamp(), change.action, no_map))
     }
   }
 
@@ -76,7 +79,7 @@ pub fn Replica.make(edit self, change: Edit) {
   }
 
   stamp = @seen.stamp_next(@node)
-  @fields[change.field].update(change.area, before => before.after(stamp, change.action))
+  @fields[change.field].update(change.area, before => before.after(stamp, change.action, no_map))
 }
 
 // Returns none if the peer lacks nothing. No log is needed, since the pieces say what's new.

@@ -13,7 +13,7 @@ fn Replica.patch_to(self, peer: Replica) -> Patch {
 }
 
 fn Replica.heights(self) -> List<Text> {
-  @fields[0].view(grid, each => each.values()).map(piece => "{piece.area} {piece.value}")
+  @fields[0].view(grid, each => each.values(no_map)).map(piece => "{piece.area} {piece.value}")
 }
 
 test "only the overlap is disputed, and settling part of it leaves the rest" {

@@ -1,4 +1,5 @@
 // Writes out a field's values, its disputed rectangles and its pieces.
+import ./form { no_map }
 import ./history { History }
 import ./pooling { Alternative }
 import ./rect { Rect }
@@ -14,7 +15,7 @@ type Region = Piece<List<i128>>
 fn is_disputed(region: Region) -> Bool { region.value.size > 1 }
 
 pub fn values(title: Str, field: Tiling<History>, window: Rect) -> List<Text> {
-  regions = field.view(window, each => each.values())
+  regions = field.view(window, each => each.values(no_map))
   disputes = regions.filter(is_disputed)
   disputed_cells = disputes.sum(region => region.area.cell_count())
 

@@ -33,7 +33,7 @@ test "a large window is listed" {
 
 test "a window is drawn up to 40 cells each way" {
   window = area_at(0, 0, each(40, 41), each(40, 41))
-  lines = values("height", Tiling.filled(window, History(1)), window)
+  lines = values("height", Tiling.filled(window, History(:plain(1))), window)
   expect lines.size == if window == area_at(0, 0, 40, 40) { 41 } else { 2 }
 }
 
