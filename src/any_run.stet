@@ -2,13 +2,14 @@
 // order, and get any patch that a node could ever have sent, any number of times. The program
 // doesn't use this module. Its claims fail if a change to the nodes' rules breaks them.
 import ./edit_log { Effect, Event, is_causal, tracks }
-import ./form { Form, Ground, no_map }
+import ./form { Form, Ground }
 import ./history { Action, Head, History }
 import ./log_values { added_after, explains, explains_every_head, has_no_clash, stands }
 import ./node { Node, Storage }
 import ./pooling { Adjustment }
 import ./rect { Cell, Rect }
 import ./replica { Edit, FieldId, Replica }
+import ./source { Source }
 import ./version { NodeId, Seen, Stamp }
 
 // The cell that's tracked alone.
@@ -42,6 +43,10 @@ pub type Run { place: Place, nodes: List<Node>, states: List<Replica>, log: List
   claim every state in @states { @place.is_tracked(@log, state) }
   claim every each in @nodes {
     @states.has(each.replica) and @states.has(each.storage.saved)
+  }
+  // Every node keeps the same maps, so equal histories give equal values.
+  claim every one in @states {
+    every other in @states { one.sources == other.sources }
   }
   // Nobody hears of an edit that its author could lose in a crash.
   claim every id, each in @nodes { each.replica.node == id and each.storage.saved.node == id }
@@ -109,11 +114,11 @@ pub proof fn adjustments_are_kept(
   log_values.alternatives_are_explained(run.log, state.seen, cell, cell.alternatives())
 }
 
-pub fn Run.new(node_count: Size, grid: Rect, first_values: [Int], place: Place) -> Run {
-  require place.field < first_values.size and grid.has(place.cell)
+pub fn Run.new(node_count: Size, grid: Rect, sources: [Source], place: Place) -> Run {
+  require place.field < sources.size and grid.has(place.cell)
 
-  first = Form.plain(first_values[place.field])
-  states = List.filled_by(node_count, id => Replica(id, grid, first_values))
+  first = sources[place.field].first_form()
+  states = List.filled_by(node_count, id => Replica(id, grid, sources))
   start = Event { head: History(first).heads[0], seen: Seen(), effect: :replace(first) }
   Run { place, nodes: states.map(state => Node.start(Storage(state))), states, log: [start] }
 }
@@ -210,10 +215,11 @@ pub fn Run.make(edit self, id: NodeId, change: Edit) {
   prove every event in @log { not event.seen.has(stamp) }
   prove edit_log.see_the_same(@log, author_saw, state.seen)
   prove authors_have_saved(@nodes, state.seen)
+  ground = state.sources[@place.field].at(@place.cell)
   is_touched = change.field == @place.field and change.area.has(@place.cell)
-  expected = if is_touched { before.after(stamp, change.action, no_map) } else { copy before }
+  expected = if is_touched { before.after(stamp, change.action, ground) } else { copy before }
   prove edited == expected
-  if is_touched and effect_of(change.action, before.forms(no_map)) is some(effect) {
+  if is_touched and effect_of(change.action, before.forms(ground)) is some(effect) {
     next = Event { head: edited.heads[0], seen: state.seen, effect }
     prove edit_log.comes_next(@log, author_saw, next)
     match effect {

@@ -1,12 +1,14 @@
 // Claims only cover calls that return, so these show that a Run really can take its steps.
-import ./small_grid { Corners, grid }
+import ./small_grid { Corners, grid, map_of }
 
 fn new_run() -> Run {
-  Run(3, grid, [100], Place { field: 0, cell: Cell { x: 1, y: 1 } })
+  first = each(Source.flat(100), map_of(6, List.filled_by(36, index => 93 + index)))
+  Run(3, grid, [first], Place { field: 0, cell: Cell { x: 1, y: 1 } })
 }
 
 fn Run.values_at(self, id: NodeId) -> List<i128> {
-  @place.history_at(@nodes[id].replica).values(no_map)
+  state = @nodes[id].replica
+  @place.history_at(state).values(state.sources[0].at(@place.cell))
 }
 
 test "a run can reach a dispute, settle it, and hear of it again" {

@@ -1,9 +1,9 @@
 // The slow way that pieces have to match: every cell has its own log of every edit, and every edit
 // lists all those that its author had seen. It has no pieces, patches or merging.
-import ./form { no_map }
 import ./rect { Cell }
 import ./replica { Edit, Replica }
-import ./small_grid { cells_of, grid }
+import ./small_grid { cells_of, grid, map_of }
+import ./source { Source }
 import ./version { Seen }
 
 // An edit's depth is one more than that of any edit it had seen. Lower names are older.
@@ -13,10 +13,16 @@ Name is Ordered
 
 pub type Knowledge { names: Set<Name> }
 
+data Base { number: i128, is_from_map: Bool, is_hole: Bool }
+
 // An adjustment records, for each replacement that it was made on, the adjustments already there.
-type Effect = replace(i128) | adjust(Int, Map<Name, Set<Name>>)
+type Effect = replace(Base) | adjust(Int, Map<Name, Set<Name>>)
 data Event { saw: Set<Name>, effect: Effect }
-type CellLog { events: Map<Name, Event> }
+type CellLog { events: Map<Name, Event>, hole: i128? }
+
+fn CellLog.plain(self, number: i128) -> Base {
+  Base { number, is_from_map: false, is_hole: @hole == number }
+}
 
 fn CellLog.known(self, names: Set<Name>) -> List<Name> {
   @events.keys().filter(name => names.has(name))
@@ -41,8 +47,12 @@ fn CellLog.standing(self, names: Set<Name>) -> Map<Name, Set<Name>> {
 }
 
 fn CellLog.total(self, names: [Name]) -> i128 {
+  for name in names {
+    if @events[name].effect is :replace(base) and base.is_hole { return base.number }
+  }
+
   names.sum(name => match @events[name].effect {
-    :replace(value) => value
+    :replace(base) => base.number
     :adjust(amount, _) => i128(amount)
   })
 }
@@ -55,6 +65,15 @@ fn CellLog.values(self, names: Set<Name>) -> List<i128> {
   }
 
   values
+}
+
+// The oldest alternative that comes to a picked number gives its form.
+fn CellLog.picked(self, names: Set<Name>, number: i128) -> Base {
+  standing = @standing(names)
+  oldest = standing.keys().filter(name => @total(standing[name].keys() + [name]) == number).min()
+  :replace(base) = @events[oldest else panic("it's one of the values")].effect
+    else panic("a value rests on a replacement")
+  if base.is_from_map { Base { ..base, number } } else { @plain(number) }
 }
 
 // What people rely on, worked out without `standing`, in case that shares a mistake with the code.
@@ -73,7 +92,12 @@ fn CellLog.check_no_harm(self, names: Set<Name>, values: [i128]) {
   }
 }
 
-pub const first_values = [100, 0]
+// The third field has a map. Its numbers are small, so that clashes tie in some cells and not in
+// their neighbors, and edits often land on the number that marks a hole.
+const terrain = List.filled_by(36, index => index * index / 5 % 7 - 3)
+const sea = -2
+
+pub fn sources() -> List<Source> { [:flat(100), :flat(0), map_of(6, terrain, no_data: sea)] }
 
 pub type Model {
   logs: Map<(Int, Cell), CellLog>,
@@ -84,9 +108,14 @@ pub type Model {
 pub fn Model.new(node_count: Size) -> Model {
   start = Name { depth: 0, author: 0 }
   var logs = Map<(Int, Cell), CellLog>()
-  for field, value in first_values {
-    events = Map.of_pairs([(start, Event { saw: Set(), effect: :replace(value) })])
-    for cell in cells_of(grid) { logs[(field, cell)] = CellLog { events } }
+  for index, cell in cells_of(grid) {
+    for field, number in [100, 0, terrain[index]] {
+      is_from_map = field == 2
+      hole: i128? = if is_from_map { i128(sea) } else { none }
+      base = Base { number, is_from_map, is_hole: hole == i128(number) }
+      events = Map.of_pairs([(start, Event { saw: Set(), effect: :replace(base) })])
+      logs[(field, cell)] = CellLog { events, hole }
+    }
   }
 
   Model {
@@ -103,10 +132,10 @@ pub fn Model.make(edit self, author: Size, change: Edit) {
     edit log = @logs[(change.field, cell)]
     values = log.values(saw)
     effect: Effect = match change.action {
-      :set(value) => :replace(value)
+      :set(value) => :replace(log.plain(value))
       :add(amount) => :adjust(amount, log.standing(saw))
-      :settle(value) if values.size > 1 => :replace(value)
-      :pick(index) if values.size > max(index, 1) => :replace(values[index])
+      :settle(value) if values.size > 1 => :replace(log.plain(value))
+      :pick(index) if values.size > max(index, 1) => :replace(log.picked(saw, values[index]))
       else => continue
     }
 
@@ -132,12 +161,16 @@ pub fn Model.knows_just(edit self, node: Size, seen: Seen) {
 
 pub fn Model.check(self, actual: Replica) {
   names = @knowledge[actual.node].names
+  regions = List.filled_by(actual.fields.size, field => actual.regions(field, grid))
   for (field, cell), log in @logs {
     holders = actual.fields[field].pieces.filter(piece => piece.area.has(cell))
     expect holders.size == 1
     values = log.values(names)
-    expect holders[0].value.values(no_map) == values
-    expect holders[0].value.is_disputed(no_map) == (values.size > 1)
+    ground = actual.sources[field].at(cell)
+    expect holders[0].value.values(ground) == values
+    expect holders[0].value.is_disputed(ground) == (values.size > 1)
+    shown = regions[field].filter(region => region.area.has(cell))
+    expect shown.size == 1 and shown[0].value.map(each => each.value(ground)) == values
     log.check_no_harm(names, values)
   }
 }

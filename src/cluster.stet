@@ -4,6 +4,7 @@ import ./network { Envelope, Faults, Network, Percent, happens }
 import ./node { Message, Node, Storage }
 import ./rect { Rect }
 import ./replica { Edit, Replica }
+import ./source { Source }
 import ./version { NodeId, Seen }
 
 // A node that crashed by chance has a tick at which it restarts. Others wait to be restarted.
@@ -35,11 +36,9 @@ pub type Cluster {
   // Whatever happens to a node, it never forgets an edit that it has saved.
   claim every method except [running] { keeps_saved(old @machines, @machines) }
 
-pub fn Cluster.new(node_count: Size, grid: Rect, first_values: [Int], seed: Int) -> Cluster {
-  machines = List.filled_by(
-    node_count,
-    id => Machine.up(Node.start(Storage(Replica(id, grid, first_values)))),
-  )
+pub fn Cluster.new(node_count: Size, grid: Rect, sources: [Source], seed: Int) -> Cluster {
+  machines =
+    List.filled_by(node_count, id => Machine.up(Node.start(Storage(Replica(id, grid, sources)))))
   Cluster { machines, rng: random.new(seed) }
 }
 

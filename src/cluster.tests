@@ -1,4 +1,4 @@
-import ./cell_model { Model, first_values }
+import ./cell_model { Model, sources }
 import ./form { no_map }
 import ./rect { Cell }
 import ./small_grid { area_at, grid, random_action, random_corners }
@@ -10,7 +10,7 @@ fn Cluster.corner(self, id: NodeId) -> List<i128>? {
 }
 
 test "a node that's down takes no edits, and stays down until it's restarted" {
-  var cluster = Cluster(2, grid, first_values, 1)
+  var cluster = Cluster(2, grid, sources(), 1)
   cluster.make(0, raise)
   cluster.crash(0)
   for _ in 0..20 { cluster.tick() }
@@ -24,7 +24,7 @@ test "a node that's down takes no edits, and stays down until it's restarted" {
 }
 
 test "restarting a node that's up loses nothing" {
-  var cluster = Cluster(2, grid, first_values, 1)
+  var cluster = Cluster(2, grid, sources(), 1)
   cluster.make(0, raise)
   cluster.send(0, 1)
   cluster.restart(1)
@@ -32,7 +32,7 @@ test "restarting a node that's up loses nothing" {
 }
 
 test "a node that crashes by chance restarts after 1 to 5 ticks" {
-  var cluster = Cluster(1, grid, first_values, 1), downtimes = Set<Int>(), ticks_down = 0
+  var cluster = Cluster(1, grid, sources(), 1), downtimes = Set<Int>(), ticks_down = 0
   cluster.crash_chance = 100
   for _ in 0..400 {
     cluster.tick()
@@ -43,7 +43,7 @@ test "a node that crashes by chance restarts after 1 to 5 ticks" {
 }
 
 test "a node that's told to crash stays down, even if it was about to restart" {
-  var cluster = Cluster(1, grid, first_values, 1)
+  var cluster = Cluster(1, grid, sources(), 1)
   cluster.crash_chance = 100
   cluster.tick()
   cluster.crash_chance = 0
@@ -54,7 +54,7 @@ test "a node that's told to crash stays down, even if it was about to restart" {
 }
 
 test "send ignores splits and faults, and what it brings is lost in a crash until it's saved" {
-  var cluster = Cluster(2, grid, first_values, 1)
+  var cluster = Cluster(2, grid, sources(), 1)
   cluster.network.faults = Faults { loss: 100 }
   cluster.network.cut_off.add(each(0, 1))
   cluster.make(0, raise)
@@ -70,7 +70,7 @@ test "send ignores splits and faults, and what it brings is lost in a crash unti
 
 test "sync gets through whatever the faults are, saves, and leaves the faults as they were" {
   node_count = each(1, 2, 7)
-  var cluster = Cluster(node_count, grid, first_values, 1)
+  var cluster = Cluster(node_count, grid, sources(), 1)
   for id in 0..node_count { cluster.make(id, raise) }
   cluster.network.faults = Faults { loss: 100 }
   cluster.network.cut_off.add(0)
@@ -89,7 +89,7 @@ test "sync gets through whatever the faults are, saves, and leaves the faults as
 test "nodes that edit at once match the model through faults and crashes, and end up equal" {
   seed = each(0..24)
   node_count = 2 + seed % 4
-  var cluster = Cluster(node_count, grid, first_values, seed), model = Model(node_count)
+  var cluster = Cluster(node_count, grid, sources(), seed), model = Model(node_count)
   var rng = random.stream(seed, 1)
   cluster.network.faults = Faults { loss: 25, repeat: 20, delay: 4 }
   cluster.crash_chance = 8
@@ -103,9 +103,9 @@ test "nodes that edit at once match the model through faults and crashes, and en
     for id in 0..node_count {
       seen = cluster.replica_of(id).seen catch NodeDown(_) { continue }
       model.knows_just(id, seen)
-      if rng.chance(0.3) {
+      if rng.chance(0.45) {
         area = random_corners(edit rng).area()
-        change = Edit { field: rng.below(2), area, action: random_action(edit rng) }
+        change = Edit { field: rng.below(3), area, action: random_action(edit rng) }
         cluster.make(id, change)
         model.make(id, change)
       }

@@ -3,7 +3,7 @@ import ./history { Action }
 import ./rect { Cell }
 import ./small_grid { Corners, area_at, grid }
 
-fn new_node(id: Size) -> Node { Node.start(Storage(Replica(id, grid, [0]))) }
+fn new_node(id: Size) -> Node { Node.start(Storage(Replica(id, grid, [:flat(0)]))) }
 
 fn Node.restarted(self) -> Node { Node.start(@crash()) }
 

@@ -10,6 +10,8 @@ pub fn Rect.width(self) -> Int { @right - @left }
 pub fn Rect.height(self) -> Int { @bottom - @top }
 pub fn Rect.cell_count(self) -> i128 { i128(@width()) * @height() }
 
+pub fn Rect.corner(self) -> Cell { Cell { x: @left, y: @top } }
+
 pub fn Rect.has(self, cell: Cell) -> Bool { @left <= cell.x < @right and @top <= cell.y < @bottom }
 
 pub fn Rect.encloses(self, other: Rect) -> Bool {
@@ -55,6 +57,20 @@ pub fn Rect.around(self, hole: Rect) -> List<Rect> {
   if hole.right < @right { parts.push(Rect { ..hole, left: hole.right, right: @right }) }
   if hole.bottom < @bottom { parts.push(Rect { ..self, top: hole.bottom }) }
   parts
+}
+
+// Cuts off the rows above a cell. If there are none, it cuts off the cell's row, in two parts.
+pub fn Rect.cut_before(self, next: Cell) -> List<Rect> {
+  require @has(next) and next != @corner()
+  claim every cell: Cell { result.count(part => part.has(cell)) == Int(@has(cell)) }
+
+  before = if next.y > @top {
+    Rect { ..self, bottom: next.y }
+  } else {
+    Rect { ..self, right: next.x, bottom: @top + 1 }
+  }
+
+  @around(before) + [before]
 }
 
 fn Rect.is_beside(self, other: Rect) -> Bool {

@@ -2,6 +2,7 @@
 import ./form { no_map }
 import ./history { Action, History }
 import ./rect { Cell, Rect }
+import ./source { Region, Source }
 import ./tiling { Piece, Tiling, coverage, holds }
 import ./version { NodeId, Seen, Stamp }
 
@@ -20,22 +21,27 @@ pub type Replica {
   pub readonly node: NodeId,
   pub readonly seen: Seen,
   pub readonly fields: List<Tiling<History>>,
+  pub readonly sources: List<Source>,
 }
+  claim @sources.size == @fields.size
   claim every method { @node == old @node and @fields.size == old @fields.size }
+  claim every method { @sources == old @sources }
 
-// Every node has to start with the same grid and the same value for each field.
-pub fn Replica.new(node: NodeId, grid: Rect, first_values: [Int]) -> Replica {
-  claim result.node == node and result.seen == Seen() and result.fields.size == first_values.size
-  claim every field, value in first_values {
+// Every node has to start with the same grid and the same source for each field.
+pub fn Replica.new(node: NodeId, grid: Rect, sources: [Source]) -> Replica {
+  claim result.node == node and result.seen == Seen() and result.fields.size == sources.size
+  claim result.sources == sources
+  claim every field, each in sources {
     every cell: Cell {
-      result.has(field, cell, History(:plain(value))) == grid.has(cell)
+      result.has(field, cell, History(each.first_form())) == grid.has(cell)
     }
   }
 
   Replica {
     node,
     seen: Seen(),
-    fields: first_values.map(value => Tiling.filled(grid, History(:plain(value)))),
+    fields: sources.map(each => Tiling.filled(grid, History(each.first_form()))),
+    sources,
   }
 }
 
@@ -45,6 +51,10 @@ pub spec fn Replica.has(self, field: FieldId, cell: Cell, value: History) -> Boo
 }
 
 pub fn Replica.piece_count(self) -> Int { @fields.sum(field => field.pieces.size) }
+
+pub fn Replica.regions(self, field: FieldId, window: Rect) -> List<Region> {
+  @sources[field].regions(@fields[field], window)
+}
 
 // The stamp of this node's latest edit.
 pub spec fn Replica.last_stamp(self) -> Stamp { Stamp { time: @seen.time_of(@node), node: @node } }
@@ -66,7 +76,11 @@ pub fn Replica.make(edit self, change: Edit) {
   // Each cell of the area changes as it would alone.
   claim every cell: Cell, before: History {
     if change.area.has(cell) and (old self).has(change.field, cell, before) {
-      @has(change.field, cell, before.after(@last_stamp(), change.action, no_map))
+      @has(
+        change.field,
+        cell,
+        before.after(@last_stamp(), change.action, @sources[change.field].at(cell)),
+      )
     }
   }
 
@@ -79,7 +93,17 @@ pub fn Replica.make(edit self, change: Edit) {
   }
 
   stamp = @seen.stamp_next(@node)
-  @fields[change.field].update(change.area, before => before.after(stamp, change.action, no_map))
+
+  // Only settling depends on the map, since it changes just the cells that are disputed.
+  if change.action is :settle(_) | :pick(_) and @sources[change.field] is :map(_) {
+    disputes = @regions(change.field, change.area).filter(source.is_disputed)
+    @fields[change.field].overlay(
+      disputes,
+      (before, forms) => before.settled(stamp, change.action, forms),
+    )
+  } else {
+    @fields[change.field].update(change.area, before => before.after(stamp, change.action, no_map))
+  }
 }
 
 // Returns none if the peer lacks nothing. No log is needed, since the pieces say what's new.

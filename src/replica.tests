@@ -1,8 +1,8 @@
 import random
-import ./cell_model { Knowledge, Model, first_values }
+import ./cell_model { Knowledge, Model, sources }
 import ./small_grid { Corners, area_at, grid, random_action, random_corners }
 
-fn new_replica(node: NodeId) -> Replica { Replica(node, grid, first_values) }
+fn new_replica(node: NodeId) -> Replica { Replica(node, grid, sources()) }
 
 fn Replica.edit_height(edit self, area: Rect, action: Action) {
   @make(Edit { field: 0, area, action })
@@ -32,7 +32,7 @@ test "a patch holds only what's new, and counts only once" {
   var ann = new_replica(0), bob = new_replica(1)
   ann.edit_height(area_at(0, 0, 6, 1), :add(1))
   patch = ann.patch_to(bob)
-  expect patch.fields.map(pieces => pieces.size) == [1, 0]
+  expect patch.fields.map(pieces => pieces.size) == [1, 0, 0]
   expect bob.merge(patch) == :merged
   expect bob.merge(patch) == :nothing_new
   expect bob.heights() == ["0,0 6x1 [101]", "0,1 6x5 [100]"]
@@ -58,7 +58,7 @@ test "a replacement rejoins all that it covers, on every node" {
 }
 
 type Peer = Int where 0 <= it < 3
-type Few = Int where 0 <= it < 2
+type Few = Int where 0 <= it < 3
 
 // A patch that's been offered can be delivered at any later time, to anyone, any number of times.
 type Step =
@@ -108,9 +108,9 @@ test "every cell matches a model that tracks it alone" (steps: List<Step>) {
 
 test "so it does in long runs that are full of clashes" {
   var rng = random.new(each(0..40))
-  check_against_model(List.filled_by(150, _ => {
+  check_against_model(List.filled_by(225, _ => {
     match rng.below(3) {
-      0 => Step.make(rng.below(3), rng.below(2), random_corners(edit rng), random_action(edit rng))
+      0 => Step.make(rng.below(3), rng.below(3), random_corners(edit rng), random_action(edit rng))
       1 => Step.offer(rng.below(3), rng.below(3))
       else => Step.deliver(rng.below(3), u8(rng.below(4)))
     }

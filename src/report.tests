@@ -3,7 +3,7 @@ import ./small_grid { area_at }
 
 fn clashing_field() -> Tiling<History> {
   grid = area_at(0, 0, 100, 2)
-  var ann = Replica(0, grid, [100]), bob = Replica(1, grid, [100])
+  var ann = Replica(0, grid, [:flat(100)]), bob = Replica(1, grid, [:flat(100)])
   ann.make(Edit { field: 0, area: area_at(0, 0, 3, 2), action: :set(7) })
   for x in 1..4 {
     bob.make(Edit { field: 0, area: area_at(x, 1, 1, 1), action: :add(-5) })
@@ -39,9 +39,9 @@ test "a window is drawn up to 40 cells each way" {
 
 test "a dispute lists all of its values, however many there are" {
   grid = area_at(0, 0, 1, 1)
-  var ann = Replica(0, grid, [100])
+  var ann = Replica(0, grid, [:flat(100)])
   for id in 1..=3 {
-    var peer = Replica(id, grid, [100])
+    var peer = Replica(id, grid, [:flat(100)])
     peer.make(Edit { field: 0, area: grid, action: :set(10 - id) })
     expect ann.merge(peer.patch_for(version.Seen()) else panic("the peer has news")) == :merged
   }

@@ -2,11 +2,16 @@
 import ./cluster { Cluster, NodeDown }
 import ./report
 import ./script { Command, Script, Setup }
+import ./source { Source }
 
 pub fn run(plan: Script, seed: Int, print: fn(Str)) {
   setup = plan.setup
-  var nodes =
-    Cluster(setup.nodes.size, setup.grid, setup.fields.map(field => field.first_value), seed)
+  var nodes = Cluster(
+    setup.nodes.size,
+    setup.grid,
+    setup.fields.map(field => Source.flat(field.first_value)),
+    seed,
+  )
   for step in plan.steps {
     // A script can't know when a node will crash by chance, so this isn't its mistake.
     carry_out(edit nodes, step.command, setup, print) catch NodeDown(down) {

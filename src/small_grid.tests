@@ -1,7 +1,9 @@
 // A grid that's small enough to check cell by cell, and for generated rectangles to overlap often.
 import random { Rng }
 import ./history { Action }
+import ./raster { Raster }
 import ./rect { Cell, Rect }
+import ./source { Source }
 
 pub const grid = Rect { left: 0, top: 0, right: 6, bottom: 6 }
 
@@ -28,6 +30,10 @@ pub fn cells_of(area: Rect) -> List<Cell> {
   }
 
   cells
+}
+
+pub fn map_of(width: Int, numbers: [Int], no_data: Int? = none) -> Source {
+  :map(Frozen.of(Raster { header: [], no_data, width, numbers }))
 }
 
 pub fn random_corners(edit rng: Rng) -> Corners {

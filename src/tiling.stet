@@ -51,16 +51,16 @@ pub fn Tiling.update<V: Equal + Copy + Owned>(edit self, area: Rect, change: fn(
 }
 
 // Combines each cell's value with that of the piece that's laid over it, if there is one.
-pub fn Tiling.overlay<V: Equal + Copy + Owned>(
+pub fn Tiling.overlay<V: Equal + Copy + Owned, W: Equal + Copy + Owned>(
   edit self,
-  layer: [Piece<V>],
-  combine: fn(V, V) -> V,
+  layer: [Piece<W>],
+  combine: fn(V, W) -> V,
 ) {
   claim every cell: Cell, ours: V {
     if holds(old @pieces, cell, ours) and coverage(layer, cell) == 0 { holds(@pieces, cell, ours) }
   }
 
-  claim every cell: Cell, ours: V, theirs: V {
+  claim every cell: Cell, ours: V, theirs: W {
     if holds(old @pieces, cell, ours)
         and coverage(layer, cell) == 1
         and holds(layer, cell, theirs) {
@@ -103,7 +103,17 @@ pub fn Tiling.view<V: Equal, W: Equal + Copy>(
     }
   }
 
-  rejoined(visible).sorted_by(piece => (piece.area.top, piece.area.left))
+  tidied(visible)
+}
+
+// Joins the pieces that can join, and puts them in reading order.
+pub fn tidied<V: Equal + Copy>(take pieces: List<Piece<V>>) -> List<Piece<V>> {
+  claim every cell: Cell { coverage(result, cell) == coverage(old pieces, cell) }
+  claim every cell: Cell, value: V {
+    copies(result, cell, value) == copies(old pieces, cell, value)
+  }
+
+  rejoined(pieces).sorted_by(piece => (piece.area.top, piece.area.left))
 }
 
 fn update_pieces<V: Equal + Copy + Owned>(
@@ -125,10 +135,10 @@ fn update_pieces<V: Equal + Copy + Owned>(
 
 // Halves the layer again and again, and gives each half only the pieces near it, so that a large
 // layer doesn't cost a pass over the whole grid for each of its pieces.
-fn overlay_pieces<V: Equal + Copy + Owned>(
+fn overlay_pieces<V: Equal + Copy + Owned, W: Equal + Copy + Owned>(
   edit pieces: List<Piece<V>>,
-  take layer: List<Piece<V>>,
-  combine: fn(V, V) -> V,
+  take layer: List<Piece<W>>,
+  combine: fn(V, W) -> V,
 ) {
   claim every cell: Cell { coverage(pieces, cell) == coverage(old pieces, cell) }
   claim every cell: Cell, ours: V {
@@ -137,7 +147,7 @@ fn overlay_pieces<V: Equal + Copy + Owned>(
     }
   }
 
-  claim every cell: Cell, ours: V, theirs: V {
+  claim every cell: Cell, ours: V, theirs: W {
     if holds(old pieces, cell, ours)
         and coverage(old layer, cell) == 1
         and holds(old layer, cell, theirs) {
@@ -161,7 +171,7 @@ fn overlay_pieces<V: Equal + Copy + Owned>(
     coverage(first_half, cell) + coverage(second_half, cell) == coverage(old layer, cell)
   }
 
-  prove every cell: Cell, value: V {
+  prove every cell: Cell, value: W {
     copies(first_half, cell, value) + copies(second_half, cell, value)
       == copies(old layer, cell, value)
   }
@@ -219,7 +229,7 @@ fn remove_touching<V: Equal>(edit pieces: List<Piece<V>>, area: Rect) -> List<Pi
   removed
 }
 
-fn add_pieces<V: Equal + Copy>(edit pieces: List<Piece<V>>, areas: [Rect], value: V) {
+pub fn add_pieces<V: Equal + Copy>(edit pieces: List<Piece<V>>, areas: [Rect], value: V) {
   from value
   claim every cell: Cell {
     coverage(pieces, cell) == coverage(old pieces, cell) + areas.count(area => area.has(cell))

@@ -1,0 +1,96 @@
+// What a field's cells start from, and the values that its pieces come to on top of that.
+import ./form { Form, Ground, first_of_each, no_map }
+import ./history { History }
+import ./raster { Raster }
+import ./rect { Cell, Rect }
+import ./tiling { Piece, Tiling, coverage, holds }
+
+// A map never changes, so every node and checkpoint shares one copy, and no patch carries it.
+pub type Source = flat(Int) | map(Frozen<Raster>)
+
+pub fn Source.first_form(self) -> Form {
+  // Each cell starts with its own number.
+  claim every cell: Cell {
+    result.total(@at(cell)) == match self {
+      :flat(value) => value
+      :map(map) => map.at(cell)
+    }
+  }
+
+  match self {
+    :flat(value) => :plain(value)
+    :map(_) => :map(0)
+  }
+}
+
+pub fn Source.at(self, cell: Cell) -> Ground {
+  match self {
+    :flat(_) => no_map
+    :map(map) => ground_at(map, cell)
+  }
+}
+
+fn ground_at(map: Raster, cell: Cell) -> Ground {
+  Ground { number: map.at(cell), no_data: map.no_data }
+}
+
+// Cells whose values have the same forms, whatever their histories.
+pub type Region = Piece<List<Form>>
+
+pub fn is_disputed(region: Region) -> Bool { region.value.size > 1 }
+
+// Returns the regions that a window of a field falls into, in reading order.
+pub fn Source.regions(self, field: Tiling<History>, window: Rect) -> List<Region> {
+  claim every cell: Cell {
+    coverage(result, cell) == Int(window.has(cell) and field.bounds.has(cell))
+  }
+
+  claim every cell: Cell, value: History {
+    if window.has(cell) and holds(field.pieces, cell, value) {
+      holds(result, cell, value.forms(@at(cell)))
+    }
+  }
+
+  :map(map) = self else return field.view(window, each => each.forms(no_map))
+  tiling.tidied(cut_at_ties(field.view(window, each => each.all_forms(map.no_data)), map))
+}
+
+// Cuts the pieces until the same forms tie in all of each one's cells, and keeps the first of them.
+fn cut_at_ties(take waiting: List<Piece<List<Form>>>, map: Raster) -> List<Region> {
+  claim every cell: Cell { coverage(result, cell) == coverage(old waiting, cell) }
+
+  var regions = List<Region>()
+  while waiting.pop() is some(piece) {
+    if first_odd_cell(piece.area, piece.value, map) is some(odd) {
+      tiling.add_pieces(edit waiting, piece.area.cut_before(odd), piece.value)
+    } else {
+      value = form.distinct(piece.value, ground_at(map, piece.area.corner()))
+      regions.push(Piece { area: piece.area, value })
+    }
+  }
+
+  regions
+}
+
+// Finds the first cell in which the forms may not tie as they do in the area's corner.
+fn first_odd_cell(area: Rect, forms: [Form], map: Raster) -> Cell? {
+  if forms.size == 1 or not forms.any(each => each is :map(_)) { return none }
+
+  corner = ground_at(map, area.corner())
+  is_corner_tied = has_tie(forms, corner)
+  for y in area.top..area.bottom {
+    for x in area.left..area.right {
+      ground = ground_at(map, Cell { x, y })
+      if ground != corner and (is_corner_tied or has_tie(forms, ground)) { return Cell { x, y } }
+    }
+  }
+
+  none
+}
+
+// Says whether a cell's number in the map makes two different forms come to the same.
+fn has_tie(forms: [Form], ground: Ground) -> Bool {
+  forms.any(one => {
+    one is :map(_) and forms.any(other => one.value(ground) == other.value(ground) and one != other)
+  })
+}
