@@ -1,7 +1,8 @@
-// The command line. This is the only module that reads or prints.
+// The command line. Only this module and map_files read or print.
 import cli
 import io
 import system
+import ./map_files { BadFile }
 import ./random_script { Recipe }
 import ./script
 import ./simulation
@@ -26,7 +27,14 @@ fn run_script(text: Str, seed: Int) -> u8 {
     )
   }
 
-  simulation.run(plan, seed, line => Console.print(line))
+  sources = map_files.read_sources(plan.setup) catch e {
+    return match e {
+      BadFile(bad) => io.report(1, "gridpatch: {system.unquoted_line(bad.text())}")
+      io.Error(cause) => io.report(2, "gridpatch: {cause}")
+    }
+  }
+
+  simulation.run(plan, sources, seed, line => Console.print(line))
   0
 }
 

@@ -11,7 +11,7 @@ test "any recipe gives a script that runs, and ends in step" (
 ) {
   var last_line: Text = ""
   plan = script.parse(write(Recipe { ..recipe, nodes, edits: 20 }, seed))
-  simulation.run(plan, seed, line => { last_line = copy line })
+  simulation.run(plan, [:flat(100), :flat(1)], seed, line => { last_line = copy line })
   expect last_line.ends_with("the nodes are in step")
 }
 

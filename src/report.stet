@@ -1,21 +1,16 @@
 // Writes out a field's values, its disputed rectangles and its pieces.
-import ./form { no_map }
 import ./history { History }
 import ./pooling { Alternative }
-import ./rect { Rect }
-import ./tiling { Piece, Tiling }
+import ./rect { Cell, Rect }
+import ./source { Region, Source, is_disputed }
+import ./tiling { Tiling }
 import ./version { Stamp }
 
 // A window that's wider or taller than this is listed as rectangles, and not drawn cell by cell.
 const max_drawn_side = 40
 
-// Cells that have the same values, whatever their histories.
-type Region = Piece<List<i128>>
-
-fn is_disputed(region: Region) -> Bool { region.value.size > 1 }
-
-pub fn values(title: Str, field: Tiling<History>, window: Rect) -> List<Text> {
-  regions = field.view(window, each => each.values(no_map))
+pub fn values(title: Str, field: Tiling<History>, start: Source, window: Rect) -> List<Text> {
+  regions = start.regions(field, window)
   disputes = regions.filter(is_disputed)
   disputed_cells = disputes.sum(region => region.area.cell_count())
 
@@ -23,7 +18,7 @@ pub fn values(title: Str, field: Tiling<History>, window: Rect) -> List<Text> {
     "{title}, {window}: {disputed_cells} of {window.cell_count()} cells disputed",
   ]
   if window.width() <= max_drawn_side and window.height() <= max_drawn_side {
-    lines.append(drawing(regions, window))
+    lines.append(drawing(regions, start, window))
   } else {
     for region in regions {
       if not is_disputed(region) { lines.push("  {describe(region)}") }
@@ -37,19 +32,21 @@ fn describe(region: Region) -> Text {
   "{region.area}: {region.value.map(value => "{value}").join(" or ")}"
 }
 
-fn drawing(regions: [Region], window: Rect) -> List<Text> {
-  labels = regions.map(region => "{region.value[0]}{if is_disputed(region) { "*" } else { " " }}")
-  width = labels.map(label => label.size).max() else panic("the window is inside the grid")
+fn drawing(regions: [Region], start: Source, window: Rect) -> List<Text> {
   var rows: List<List<Text>> = List.filled(window.height(), List.filled(window.width(), ""))
-  for index, region in regions {
+  var width = 0
+  for region in regions {
+    mark = if is_disputed(region) { "*" } else { " " }
     for y in region.area.top..region.area.bottom {
       for x in region.area.left..region.area.right {
-        rows[y - window.top][x - window.left] = labels[index].pad_start(width)
+        label = "{region.value[0].value(start.at(Cell { x, y }))}{mark}"
+        width = max(width, label.size)
+        rows[y - window.top][x - window.left] = label
       }
     }
   }
 
-  rows.map(row => "  {row.join(" ").trim_end()}")
+  rows.map(row => "  {row.map(label => label.pad_start(width)).join(" ").trim_end()}")
 }
 
 pub fn pieces(title: Str, field: Tiling<History>, window: Rect, names: [Text]) -> List<Text> {

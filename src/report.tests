@@ -1,5 +1,5 @@
 import ./replica { Edit, Replica }
-import ./small_grid { area_at }
+import ./small_grid { area_at, map_of }
 
 fn clashing_field() -> Tiling<History> {
   grid = area_at(0, 0, 100, 2)
@@ -14,7 +14,7 @@ fn clashing_field() -> Tiling<History> {
 }
 
 test "a small window is drawn, and disputes with the same values are joined" {
-  expect values("height", clashing_field(), area_at(0, 0, 5, 2)) == [
+  expect values("height", clashing_field(), :flat(100), area_at(0, 0, 5, 2)) == [
     "height, 0,0 5x2: 2 of 10 cells disputed",
     "    7    7    7  100  100",
     "    7   95*  95*  95  100",
@@ -23,7 +23,7 @@ test "a small window is drawn, and disputes with the same values are joined" {
 }
 
 test "a large window is listed" {
-  expect values("height", clashing_field(), area_at(2, 1, 41, 1)) == [
+  expect values("height", clashing_field(), :flat(100), area_at(2, 1, 41, 1)) == [
     "height, 2,1 41x1: 1 of 41 cells disputed",
     "  3,1 1x1: 95",
     "  4,1 39x1: 100",
@@ -33,7 +33,7 @@ test "a large window is listed" {
 
 test "a window is drawn up to 40 cells each way" {
   window = area_at(0, 0, each(40, 41), each(40, 41))
-  lines = values("height", Tiling.filled(window, History(:plain(1))), window)
+  lines = values("height", Tiling.filled(window, History(:plain(1))), :flat(1), window)
   expect lines.size == if window == area_at(0, 0, 40, 40) { 41 } else { 2 }
 }
 
@@ -46,7 +46,7 @@ test "a dispute lists all of its values, however many there are" {
     expect ann.merge(peer.patch_for(version.Seen()) else panic("the peer has news")) == :merged
   }
 
-  expect values("height", ann.fields[0], grid)
+  expect values("height", ann.fields[0], :flat(100), grid)
     == ["height, 0,0 1x1: 1 of 1 cells disputed", "  9*", "  disputed 0,0 1x1: 9 or 8 or 7"]
 }
 
@@ -56,5 +56,20 @@ test "pieces show who made each edit" {
     "  0,1 1x1: 7 (ann@1)",
     "  1,1 1x1: 100 (start) -5 (bob@1) or 7 (ann@1)",
     "  2,1 1x1: 100 (start) -5 (bob@2) or 7 (ann@1)",
+  ]
+}
+
+test "a listed value that comes from the map has its form, over holes too" {
+  grid = area_at(0, 0, 41, 1)
+  map = map_of(41, List.filled_by(41, x => x % 3), no_data: 0)
+  var ann = Replica(0, grid, [map])
+  ann.make(Edit { field: 0, area: area_at(0, 0, 1, 1), action: :set(0) })
+  ann.make(Edit { field: 0, area: area_at(0, 0, 20, 1), action: :add(5) })
+  ann.make(Edit { field: 0, area: area_at(10, 0, 10, 1), action: :add(-5) })
+  expect values("height", ann.fields[0], map, grid) == [
+    "height, 0,0 41x1: 0 of 41 cells disputed",
+    "  0,0 1x1: 0",
+    "  1,0 9x1: map+5",
+    "  10,0 31x1: map",
   ]
 }

@@ -5,7 +5,8 @@ import ./rect { Rect }
 import ./replica { Edit, FieldId }
 import ./version { NodeId }
 
-pub data Field { name: Text, first_value: Int }
+pub type Start = value(Int) | file(Text)
+pub data Field { name: Text, start: Start }
 pub data Setup { grid: Rect, nodes: List<Text>, fields: List<Field> }
 
 pub type Command =
@@ -68,8 +69,12 @@ fn Line.nodes(self) -> List<Text> {
 }
 
 fn Line.new_field(self, earlier: [Field]) -> Field {
-  ["field", name, value] = @words else fail @mistake("expected field NAME VALUE")
-  Field { name: @new_name(name, earlier.map(each => each.name)), first_value: @integer(value) }
+  taken = earlier.map(each => each.name)
+  match @words {
+    ["field", name, value] => Field { name: @new_name(name, taken), start: :value(@integer(value)) }
+    ["field", name, "from", file] => Field { name: @new_name(name, taken), start: :file(file) }
+    else => fail @mistake("expected field NAME VALUE or field NAME from FILE")
+  }
 }
 
 fn Line.new_name(self, word: Str, taken: [Text]) -> Text {

@@ -24,6 +24,11 @@ test "each kind of line is read" {
   expect command_of("heal") == :split([])
 }
 
+test "a field starts from a number or a file" {
+  expect parse(header + "field from from maps/a.asc").setup.fields.map(field => field.start)
+    == [:value(100), :value(-1), :file("maps/a.asc")]
+}
+
 test "a mistake in the first lines is named" {
   expect complaint("") == "1: expected grid WIDTHxHEIGHT"
   expect complaint("grid 0x4") == "1: expected a size such as 10x2, not 0x4"
@@ -31,7 +36,7 @@ test "a mistake in the first lines is named" {
   expect complaint("grid 1x1\nnodes a a") == "2: a is named twice"
   expect complaint("grid 1x1\nnodes a, b")
     == "2: a name is ASCII letters, digits, _ and -, unlike a,"
-  expect complaint("grid 1x1\nnodes a\n") == "3: expected field NAME VALUE"
+  expect complaint("grid 1x1\nnodes a\n") == "3: expected field NAME VALUE or field NAME from FILE"
   expect complaint(header + "field cover 2") == "5: cover is named twice"
 }
 

@@ -4,14 +4,9 @@ import ./report
 import ./script { Command, Script, Setup }
 import ./source { Source }
 
-pub fn run(plan: Script, seed: Int, print: fn(Str)) {
+pub fn run(plan: Script, sources: [Source], seed: Int, print: fn(Str)) {
   setup = plan.setup
-  var nodes = Cluster(
-    setup.nodes.size,
-    setup.grid,
-    setup.fields.map(field => Source.flat(field.first_value)),
-    seed,
-  )
+  var nodes = Cluster(setup.nodes.size, setup.grid, sources, seed)
   for step in plan.steps {
     // A script can't know when a node will crash by chance, so this isn't its mistake.
     carry_out(edit nodes, step.command, setup, print) catch NodeDown(down) {
@@ -27,11 +22,11 @@ fn carry_out(edit nodes: Cluster, command: Command, setup: Setup, print: fn(Str)
     :make(id, change) => nodes.make(id, change)
     :show(id, field, window) | :pieces(id, field, window) => {
       title = "{setup.fields[field].name} at {setup.nodes[id]}"
-      tiling = nodes.replica_of(id).fields[field]
+      state = nodes.replica_of(id)
       lines = if command is :show(_, _, _) {
-        report.values(title, tiling, window)
+        report.values(title, state.fields[field], state.sources[field], window)
       } else {
-        report.pieces(title, tiling, window, setup.nodes)
+        report.pieces(title, state.fields[field], window, setup.nodes)
       }
 
       for line in lines { print(line) }

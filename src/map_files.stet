@@ -1,0 +1,37 @@
+// Reads the map files that a script names.
+import io
+import system
+import ./raster { BadMap }
+import ./script { Setup }
+import ./source { Source }
+
+pub data BadFile { name: Text, fault: BadMap }
+
+pub BadFile is Shown {
+  fn text(self) -> Text {
+    line = if @fault.line_number is some(number) { "line {number}: " } else { "" }
+    "{@name}: {line}{@fault.message}"
+  }
+}
+
+// Returns each field's source. Fields that name the same file share one reading of it.
+pub fn read_sources(setup: Setup) -> List<Source> {
+  var sources = List<Source>(), maps = Map<Text, Source>()
+  for field in setup.fields {
+    sources.push(match field.start {
+      :value(value) => :flat(value)
+      :file(name) => maps.get_or_insert_by(name, () => read_map(name, setup))
+    })
+  }
+
+  sources
+}
+
+fn read_map(name: Str, setup: Setup) -> Source {
+  file = io.read(path_of(name))
+  map = raster.parse(file, setup.grid) catch fault { fail BadFile { name, fault } }
+  :map(Frozen.of(map))
+}
+
+// A script is its user's own commands, so like a shell it may name a file in any folder.
+fn path_of(name: Str) -> Path { system.any_path(name) }
