@@ -1,5 +1,7 @@
 // The slow way that pieces have to match: every cell has its own log of every edit, and every edit
 // lists all those that its author had seen. It has no pieces, patches or merging.
+import ./export { Disputed, Export, TooLarge }
+import ./raster
 import ./rect { Cell }
 import ./replica { Edit, Replica }
 import ./small_grid { cells_of, grid, map_of }
@@ -173,6 +175,24 @@ pub fn Model.check(self, actual: Replica) {
     expect shown.size == 1 and shown[0].value.map(each => each.value(ground)) == values
     log.check_no_harm(names, values)
   }
+}
+
+// A field is written just if no cell is disputed or too large, and then reads back as it is.
+pub fn Model.check_export(self, actual: Replica, field: Size) {
+  cells = cells_of(grid).map(cell => @logs[(field, cell)].values(@knowledge[actual.node].names))
+  disputed = cells.count(values => values.size > 1)
+  map = Export(actual.fields[field], actual.sources[field]) catch refusal {
+    match refusal {
+      Disputed(found) => expect disputed > 0 and found.cell_count == disputed
+      TooLarge(_) => expect disputed == 0 and cells.any(values => Int.of(values[0]) is none)
+    }
+
+    return
+  }
+
+  var file = List<u8>()
+  map.write(bytes => file.extend(bytes))
+  expect raster.parse(file, grid).numbers.map(number => List.filled(1, i128(number))) == cells
 }
 
 pub fn check_same_pieces(one: Replica, other: Replica) {

@@ -76,6 +76,7 @@ fn check_against_model(steps: [Step]) {
         replicas[node].make(change)
         model.make(node, change)
         model.check(replicas[node])
+        model.check_export(replicas[node], field)
       }
       :offer(from, to) => if replicas[from].patch_for(replicas[to].seen) is some(patch) {
         offered.insert(0, (patch, model.knowledge[from]))

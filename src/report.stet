@@ -39,7 +39,7 @@ fn drawing(regions: [Region], start: Source, window: Rect) -> List<Text> {
     mark = if is_disputed(region) { "*" } else { " " }
     for y in region.area.top..region.area.bottom {
       for x in region.area.left..region.area.right {
-        label = "{region.value[0].value(start.at(Cell { x, y }))}{mark}"
+        label = "{start.value_in(region, Cell { x, y })}{mark}"
         width = max(width, label.size)
         rows[y - window.top][x - window.left] = label
       }

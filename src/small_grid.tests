@@ -33,7 +33,9 @@ pub fn cells_of(area: Rect) -> List<Cell> {
 }
 
 pub fn map_of(width: Int, numbers: [Int], no_data: Int? = none) -> Source {
-  :map(Frozen.of(Raster { header: [], no_data, width, numbers }))
+  var header: Text = "ncols {width}\nnrows {numbers.size / width}\n"
+  if no_data is some(hole) { header.add("NODATA_value {hole}\n") }
+  :map(Frozen.of(Raster { header: header.into_bytes(), no_data, width, numbers }))
 }
 
 pub fn random_corners(edit rng: Rng) -> Corners {

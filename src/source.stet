@@ -39,6 +39,11 @@ pub type Region = Piece<List<Form>>
 
 pub fn is_disputed(region: Region) -> Bool { region.value.size > 1 }
 
+// Returns the value of one of a region's cells, or the first if it's disputed.
+pub fn Source.value_in(self, region: Region, cell: Cell) -> i128 {
+  region.value[0].value(@at(cell))
+}
+
 // Returns the regions that a window of a field falls into, in reading order.
 pub fn Source.regions(self, field: Tiling<History>, window: Rect) -> List<Region> {
   claim every cell: Cell {

@@ -1,0 +1,81 @@
+// Turns a field into a map, unless that would hide a dispute or couldn't be read back.
+import ./history { History }
+import ./rect { Cell, Rect }
+import ./source { Region, Source, is_disputed }
+import ./tiling { Tiling, coverage, holds }
+
+// A field that has passed both checks. Nothing else can be written.
+pub type Export { start: Source, grid: Rect, regions: List<Region> }
+
+pub data Disputed { cell_count: i128 }
+pub data TooLarge { cell: Cell }
+
+pub fn Export.new(field: Tiling<History>, start: Source) -> Export {
+  // No dispute is hidden.
+  claim every cell: Cell, value: History {
+    if holds(field.pieces, cell, value) and value.is_disputed(start.at(cell)) { fails Disputed }
+  }
+
+  // Each cell is there once, with just the writer's value.
+  claim if succeeds {
+    every cell: Cell {
+      coverage(result.regions, cell) == Int(field.bounds.has(cell))
+    }
+  }
+
+  claim every cell: Cell, value: History {
+    if succeeds and holds(field.pieces, cell, value) {
+      value.forms(start.at(cell)).size <= 1
+        and holds(result.regions, cell, value.forms(start.at(cell)))
+    }
+  }
+
+  regions = start.regions(field, field.bounds)
+  if regions.any(is_disputed) {
+    fail Disputed {
+      cell_count: regions.filter(is_disputed).sum(region => region.area.cell_count()),
+    }
+  }
+
+  for region in regions { check_size(region, start) }
+  Export { start, grid: field.bounds, regions }
+}
+
+// Sums are exact beyond 64 bits, but a map's numbers have to fit.
+fn check_size(region: Region, start: Source) {
+  for y in region.area.top..region.area.bottom {
+    for x in region.area.left..region.area.right {
+      cell = Cell { x, y }
+      if Int.of(start.value_in(region, cell)) is none { fail TooLarge { cell } }
+      if region.value is [:plain(_)] { return }  // All its cells are the same.
+    }
+  }
+}
+
+// Gives `add` the map's bytes a few at a time, since a field can be far larger than memory.
+pub fn Export.write<E>(self, add: fn([u8]) fails E) {
+  match @start {
+    :map(map) => add(map.header)
+    :flat(_) =>
+      add("ncols {@grid.width()}\nnrows {@grid.height()}\nxllcorner 0\nyllcorner 0\ncellsize 1\n")
+  }
+
+  var in_row = List<read Region>(), next = 0, word = ""
+  for y in @grid.top..@grid.bottom {
+    in_row.retain(region => region.area.bottom > y)
+    while @regions.get(next) is some(region) and region.area.top == y {
+      in_row.push(region)
+      next += 1
+    }
+
+    in_row.sort_by_int(region => region.area.left)
+    for region in in_row {
+      for x in region.area.left..region.area.right {
+        word.clear()
+        word.add_int(Int(@start.value_in(region, Cell { x, y })))
+        word.push(if x + 1 == @grid.right { '\n' } else { ' ' })
+        add(word)
+      }
+    }
+  }
+}
