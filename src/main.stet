@@ -5,7 +5,7 @@ import system
 import ./map_files { BadFile }
 import ./random_script { Recipe }
 import ./script
-import ./simulation
+import ./simulation { Unwritable }
 
 // Simulates nodes that edit rectangles of a shared grid, over an unreliable network.
 data Options {
@@ -19,12 +19,13 @@ type Command =
 
 Options is cli.Cli { command as "COMMAND" }
 
+fn report_line(exit_code: u8, line_number: Int, message: Str) -> u8 {
+  io.report(exit_code, "gridpatch: line {line_number}: {system.unquoted_line(message)}")
+}
+
 fn run_script(text: Str, seed: Int) -> u8 {
   plan = script.parse(text) catch mistake {
-    return io.report(
-      1,
-      "gridpatch: line {mistake.line_number}: {system.unquoted_line(mistake.message)}",
-    )
+    return report_line(1, mistake.line_number, mistake.message)
   }
 
   sources = map_files.read_sources(plan.setup) catch e {
@@ -34,8 +35,23 @@ fn run_script(text: Str, seed: Int) -> u8 {
     }
   }
 
-  simulation.run(plan, sources, seed, line => Console.print(line))
-  0
+  outcome = simulation.run(
+    plan,
+    sources,
+    seed,
+    line => Console.print(line),
+    map_files.write,
+  ) catch e {
+    return match e {
+      Unwritable(map) => report_line(2, map.line_number, map.message)
+      io.Error(cause) => io.report(2, "gridpatch: {cause}")
+    }
+  }
+
+  match outcome {
+    :complete => 0
+    :skipped_a_write => 3
+  }
 }
 
 fn main() -> u8 {

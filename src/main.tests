@@ -1,5 +1,5 @@
 // These tests run the real main on a simulated machine.
-import server/scenarios { CommandResult, run_command, write_file }
+import server/scenarios { CommandResult, check_all_or_nothing, read_file, run_command, write_file }
 
 const ridge: Str = embed "../examples/ridge.txt"
 const ridge_output: Str = embed "../examples/ridge.out"
@@ -20,6 +20,8 @@ fn with_tool(scene: fn()) {
 fn run_lines(lines: [Str]) -> CommandResult {
   run_command("run -", input: header + lines.join("\n"))
 }
+
+fn text_of(lines: [Str]) -> Text { lines.join("\n") + "\n" }
 
 fn run_on_terrain(lines: [Str]) -> CommandResult {
   run_command(
@@ -70,6 +72,7 @@ test "a line for a node that's down is skipped, and says so" with scenarios {
       "height at bob, 0,0 3x1: 0 of 3 cells disputed",
       "  0  0  2",
     ]
+    expect outcome.exit_code == 0
   })
 }
 
@@ -161,5 +164,240 @@ test "nothing is run if a map is bad, or can't be read" with scenarios {
       exit_code: 1,
       stderr: "gridpatch: terrain.asc: line 7: expected a 64-bit whole number, not 75.5\n",
     }
+  })
+}
+
+test "a corrected map is written, and a later run starts from it" with scenarios {
+  with_tool(() => {
+    outcome = run_on_terrain([
+      "bob: pieces height",
+      "ann: add height 0,0 4x3 5",
+      "bob: add height 2,0 2x3 -10",
+      "ann: send bob",
+      "bob: set height 0,0 2x1 100",
+      "bob: show height",
+      "bob: pieces height",
+      "bob: write height out.asc",
+    ])
+    expect outcome.exit_code == 0
+    expect outcome.stdout == text_of([
+      "height at bob, 0,0 4x3: 1 piece",
+      "  0,0 4x3: map (start)",
+      "height at bob, 0,0 4x3: 0 of 12 cells disputed",
+      "  100  100   25   35",
+      "   55   80   65   85",
+      "    2    5    0    1",
+      "height at bob, 0,0 4x3: 3 pieces",
+      "  0,0 2x1: 100 (bob@2)",
+      "  2,0 2x3: map (start) +5 (ann@1) -10 (bob@1)",
+      "  0,1 2x2: map (start) +5 (ann@1)",
+      "height at bob: wrote out.asc",
+    ])
+
+    lines = [
+      "grid 4x3",
+      "nodes cy",
+      "field height from out.asc",
+      "field cover 7",
+      "cy: write height -",
+      "cy: write cover -",
+    ]
+    later = run_command("run -", input: text_of(lines))
+    expect later.exit_code == 0
+    expect later.stdout == text_of([
+      "ncols 4",
+      "nrows 3",
+      "xllcorner 10.5",
+      "yllcorner -3.25",
+      "cellsize 0.250",
+      "100 100 25 35",
+      "55 80 65 85",
+      "2 5 0 1",
+      "ncols 4",
+      "nrows 3",
+      "xllcorner 0",
+      "yllcorner 0",
+      "cellsize 1",
+      "7 7 7 7",
+      "7 7 7 7",
+      "7 7 7 7",
+    ])
+  })
+}
+
+test "a map is written only once all of its disputes are settled" with scenarios {
+  with_tool(() => {
+    outcome = run_on_terrain([
+      "ann: add height 0,0 4x2 5",
+      "bob: set height 0,0 4x2 80",
+      "ann: send bob",
+      "bob: show height",
+      "bob: settle height 0,1 3x1 60",
+      "bob: write height -",
+      "bob: pick height 0,0 4x3 1",
+      "bob: pieces height",
+      "bob: write height -",
+    ])
+    expect outcome.exit_code == 3
+    expect outcome.stdout == text_of([
+      "height at bob, 0,0 4x3: 7 of 12 cells disputed",
+      "  15* 25* 35* 45*",
+      "  55* 80  75* 95*",
+      "  -3   0   5   6",
+      "  disputed 0,0 4x1: map+5 or 80",
+      "  disputed 0,1 1x1: map+5 or 80",
+      "  disputed 2,1 2x1: map+5 or 80",
+      "skipped line 9: height at bob has 5 of 12 cells disputed",
+      "height at bob, 0,0 4x3: 6 pieces",
+      "  0,0 4x1: map+5 (bob@3)",
+      "  0,1 1x1: 60 (bob@2)",
+      "  1,1 1x1: map (start) +5 (ann@1) or 80 (bob@1)",
+      "  2,1 1x1: 60 (bob@2)",
+      "  3,1 1x1: map+5 (bob@3)",
+      "  0,2 4x1: map (start)",
+      "ncols 4",
+      "nrows 3",
+      "xllcorner 10.5",
+      "yllcorner -3.25",
+      "cellsize 0.250",
+      "15 25 35 45",
+      "60 80 60 95",
+      "-3 0 5 6",
+    ])
+  })
+}
+
+test "holes stay through adjustments, and can clash and be filled" with scenarios {
+  with_tool(() => {
+    write_file(
+      "maps/coast.asc",
+      "NROWS   2\r\nNCOLS\t3\r\nnodata_value  -9999\r\n -9999 -9999\r\n12 -9999 30\t40\r\n",
+    )
+    lines = [
+      "grid 3x2",
+      "nodes ann bob",
+      "field height from maps/coast.asc",
+      "ann: set height 2,1 1x1 -9999",
+      "ann: add height 0,0 3x2 -5",
+      "bob: set height 0,0 1x1 2",
+      "bob: send ann",
+      "ann: show height",
+      "ann: pick height 0,0 3x2 2",
+      "ann: add height 0,0 3x2 1",
+      "ann: write height -",
+    ]
+    outcome = run_command("run -", input: text_of(lines))
+    expect outcome.exit_code == 0
+    expect outcome.stdout == text_of([
+      "height at ann, 0,0 3x2: 1 of 6 cells disputed",
+      "  -9999* -9999      7",
+      "  -9999     25  -9999",
+      "  disputed 0,0 1x1: map-5 or 2",
+      "NROWS 2",
+      "NCOLS 3",
+      "nodata_value -9999",
+      "3 -9999 8",
+      "-9999 26 -9999",
+    ])
+  })
+}
+
+test "writing over the source changes nothing in the run, and isn't a node's save" with scenarios {
+  with_tool(() => {
+    numbers = List.filled_by(41, x => "{100 + x}").join(" ")
+    write_file("strip.asc", "ncols 41\nnrows 1\n{numbers}\n")
+    lines = [
+      "grid 41x1",
+      "nodes ann bob",
+      "field height from strip.asc",
+      "ann: add height 0,0 20x1 5",
+      "ann: add height 10,0 20x1 -5",
+      "ann: write height strip.asc",
+      "ann: send bob",
+      "bob: write height copy.asc",
+      "ann: crash",
+      "bob: crash",
+      "ann: write height -",
+      "ann: restart",
+      "bob: restart",
+      "ann: show height",
+      "ann: show height 8,0 4x1",
+      "bob: show height 8,0 4x1",
+    ]
+    outcome = run_command("run -", input: text_of(lines))
+    expect outcome.exit_code == 3
+    expect outcome.stdout == text_of([
+      "height at ann: wrote strip.asc",
+      "height at bob: wrote copy.asc",
+      "skipped line 11: ann is down",
+      "height at ann, 0,0 41x1: 0 of 41 cells disputed",
+      "  0,0 10x1: map+5",
+      "  10,0 10x1: map",
+      "  20,0 10x1: map-5",
+      "  30,0 11x1: map",
+      "height at ann, 8,0 4x1: 0 of 4 cells disputed",
+      "  113  114  110  111",
+      "height at bob, 8,0 4x1: 0 of 4 cells disputed",
+      "  108  109  110  111",
+    ])
+  })
+}
+
+test "a file that can't be written stops the run" with scenarios {
+  with_tool(() => {
+    outcome = run_on_terrain([
+      "ann: pieces height",
+      "ann: write height missing/out.asc",
+      "ann: show height",
+    ])
+    expect outcome.exit_code == 2
+    expect outcome.stdout == text_of(["height at ann, 0,0 4x3: 1 piece", "  0,0 4x3: map (start)"])
+    expect outcome.stderr.contains("missing")
+  })
+}
+
+test "a skipped write leaves the file alone, and only the writer's own disputes count"
+    with scenarios {
+  with_tool(() => {
+    outcome = run_on_terrain([
+      "ann: add height 0,0 1x1 5",
+      "bob: set height 0,0 1x1 0",
+      "bob: send ann",
+      "ann: write height terrain.asc",
+      "bob: write height out.asc",
+    ])
+    expect outcome == CommandResult {
+      exit_code: 3,
+      stdout: text_of([
+        "skipped line 7: height at ann has 1 of 12 cells disputed",
+        "height at bob: wrote out.asc",
+      ]),
+    }
+
+    expect read_file("terrain.asc") == terrain
+    expect read_file("out.asc") == terrain.replace("10 20", "0 20")
+  })
+}
+
+test "a value that couldn't be read back stops the run, and nothing is written" with scenarios {
+  with_tool(() => {
+    for (file, name) in [("terrain.asc", "terrain.asc"), ("-", "the map")] {
+      outcome = run_on_terrain([
+        "ann: add height 3,2 1x1 9223372036854775807",
+        "ann: write height {file}",
+        "ann: show height",
+      ])
+      stderr = "gridpatch: line 5: can't write {name}: height at ann is beyond 64 bits at 3,2\n"
+      expect outcome == CommandResult { exit_code: 2, stderr }
+    }
+
+    expect read_file("terrain.asc") == terrain
+  })
+}
+
+test "whatever fails, a file is replaced whole or not at all" with scenarios {
+  with_tool(() => {
+    write_file("job.txt", "grid 4x3\nnodes ann\nfield height 7\nann: write height terrain.asc")
+    check_all_or_nothing("run job.txt")
   })
 }

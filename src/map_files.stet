@@ -1,6 +1,7 @@
-// Reads the map files that a script names.
+// Reads and writes the map files that a script names.
 import io
 import system
+import ./export { Export }
 import ./raster { BadMap }
 import ./script { Setup }
 import ./source { Source }
@@ -31,6 +32,11 @@ fn read_map(name: Str, setup: Setup) -> Source {
   file = io.read(path_of(name))
   map = raster.parse(file, setup.grid) catch fault { fail BadFile { name, fault } }
   :map(Frozen.of(map))
+}
+
+// Replaces the file whole or not at all, or prints the map if there's no file.
+pub fn write(file: Text?, map: Export) {
+  io.save_or_print(file.map(name => path_of(name)), add => map.write(add))
 }
 
 // A script is its user's own commands, so like a shell it may name a file in any folder.

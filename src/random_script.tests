@@ -11,7 +11,14 @@ test "any recipe gives a script that runs, and ends in step" (
 ) {
   var last_line: Text = ""
   plan = script.parse(write(Recipe { ..recipe, nodes, edits: 20 }, seed))
-  simulation.run(plan, [:flat(100), :flat(1)], seed, line => { last_line = copy line })
+  outcome = simulation.run(
+    plan,
+    [:flat(100), :flat(1)],
+    seed,
+    line => { last_line = copy line },
+    (_, _) => panic("a made-up script writes no map"),
+  )
+  expect outcome == :complete
   expect last_line.ends_with("the nodes are in step")
 }
 

@@ -13,6 +13,7 @@ pub type Command =
   | make(NodeId, Edit)
   | show(NodeId, FieldId, Rect)
   | pieces(NodeId, FieldId, Rect)
+  | write(NodeId, FieldId, file: Text?)  // prints the map if there's no file
   | send(NodeId, NodeId)
   | crash(NodeId)
   | restart(NodeId)
@@ -106,11 +107,14 @@ fn Line.node_command(self, node: NodeId, setup: Setup) -> Command {
     ["pick", ..] => :make(node, @change(setup, place => :pick(@index(place))))
     ["show", field, ..] => :show(node, @field(field, setup), @window(setup.grid))
     ["pieces", field, ..] => :pieces(node, @field(field, setup), @window(setup.grid))
+    ["write", field, "-"] => :write(node, @field(field, setup), none)
+    ["write", field, file] => :write(node, @field(field, setup), file)
+    ["write", ..] => fail @mistake("expected write FIELD FILE")
     ["send", receiver] => :send(node, @node(receiver, setup))
     ["crash"] => :crash(node)
     ["restart"] => :restart(node)
     else => fail @mistake(
-      "expected set, add, settle, pick, show FIELD, pieces FIELD, send NODE, crash or restart"
+      "expected set, add, settle, pick, write, show FIELD, pieces FIELD, send NODE, crash or restart"
     )
   }
 }

@@ -17,6 +17,8 @@ test "each kind of line is read" {
     == :make(0, Edit { field: 0, area, action: :pick(1) })
   expect command_of("\n  ann: show cover") == :show(0, 1, area_at(0, 0, 8, 4))
   expect command_of("ann: pieces cover 5,1 3x2") == :pieces(0, 1, area)
+  expect command_of("bob: write cover ../a.asc") == :write(1, 1, "../a.asc")
+  expect command_of("bob: write height -") == :write(1, 0, none)
   expect command_of("bob: send ann") == :send(1, 0)
   expect command_of("faults crash=4 loss=1 delay=3 repeat=2")
     == :faults(Faults { loss: 1, repeat: 2, delay: 3 }, 4)
@@ -55,6 +57,7 @@ test "so is one in a command" {
     ),
     ("ann: set cover 0,0 1x1 1.5", "expected a 64-bit whole number, not 1.5"),
     ("ann: pick cover 0,0 1x1 0", "expected a value's place in its list, counted from 1, not 0"),
+    ("ann: write cover", "expected write FIELD FILE"),
     ("faults loss=101", "expected from 0 to 100 percent, not 101"),
     ("faults fire=1", "expected loss=, repeat=, delay= or crash=, not fire=1"),
     ("run -1", "expected from 0 to 2^56 ticks, not -1"),

@@ -1,27 +1,56 @@
 // Carries out a script on a cluster.
 import ./cluster { Cluster, NodeDown }
+import ./export { Disputed, Export, TooLarge }
+import ./replica { FieldId }
 import ./report
-import ./script { Command, Script, Setup }
+import ./script { Script, Setup, Step }
 import ./source { Source }
+import ./version { NodeId }
 
-pub fn run(plan: Script, sources: [Source], seed: Int, print: fn(Str)) {
+pub type Outcome = complete | skipped_a_write
+
+pub data Unwritable { line_number: Int, message: Text }
+
+// Stops at the first map that can't be written.
+pub fn run<E>(
+  plan: Script,
+  sources: [Source],
+  seed: Int,
+  print: fn(Str),
+  write: fn(Text?, Export) fails E,
+) -> Outcome {
   setup = plan.setup
-  var nodes = Cluster(setup.nodes.size, setup.grid, sources, seed)
+  var nodes = Cluster(setup.nodes.size, setup.grid, sources, seed), outcome = Outcome.complete
   for step in plan.steps {
-    // A script can't know when a node will crash by chance, so this isn't its mistake.
-    carry_out(edit nodes, step.command, setup, print) catch NodeDown(down) {
-      print("skipped line {step.line_number}: {setup.nodes[down.id]} is down")
+    // A script can't know when a node will crash by chance, or what it will have heard, so these
+    // aren't its mistakes.
+    reason = carry_out(edit nodes, step, setup, print, write) catch NodeDown(down) {
+      "{setup.nodes[down.id]} is down"
+    }
+
+    if reason is some(why) {
+      print("skipped line {step.line_number}: {why}")
+      if step.command is :write(_, _, _) { outcome = :skipped_a_write }
     }
   }
 
   if nodes.network.now > 0 { print(summary(nodes)) }
+  outcome
 }
 
-fn carry_out(edit nodes: Cluster, command: Command, setup: Setup, print: fn(Str)) {
+// Returns the reason if a write is skipped.
+fn carry_out<E>(
+  edit nodes: Cluster,
+  step: Step,
+  setup: Setup,
+  print: fn(Str),
+  write: fn(Text?, Export) fails E,
+) -> Text? {
+  command = step.command
   match command {
     :make(id, change) => nodes.make(id, change)
     :show(id, field, window) | :pieces(id, field, window) => {
-      title = "{setup.fields[field].name} at {setup.nodes[id]}"
+      title = title_of(id, field, setup)
       state = nodes.replica_of(id)
       lines = if command is :show(_, _, _) {
         report.values(title, state.fields[field], state.sources[field], window)
@@ -30,6 +59,26 @@ fn carry_out(edit nodes: Cluster, command: Command, setup: Setup, print: fn(Str)
       }
 
       for line in lines { print(line) }
+    }
+    :write(id, field, file) => {
+      title = title_of(id, field, setup)
+      state = nodes.replica_of(id)
+      map = Export(state.fields[field], state.sources[field]) catch refusal {
+        match refusal {
+          Disputed(found) =>
+            return "{title} has {found.cell_count} of {setup.grid.cell_count()} cells disputed"
+          TooLarge(found) => {
+            cause = "{title} is beyond 64 bits at {found.cell.x},{found.cell.y}"
+            fail Unwritable {
+              line_number: step.line_number,
+              message: "can't write {file else "the map"}: {cause}",
+            }
+          }
+        }
+      }
+
+      write(file, map)
+      if file is some(name) { print("{title}: wrote {name}") }
     }
     :send(sender, receiver) => nodes.send(sender, receiver)
     :crash(id) => nodes.crash(id)
@@ -42,6 +91,12 @@ fn carry_out(edit nodes: Cluster, command: Command, setup: Setup, print: fn(Str)
     :run(ticks) => for _ in 0..ticks { nodes.tick() }
     :sync => nodes.sync()
   }
+
+  none
+}
+
+fn title_of(id: NodeId, field: FieldId, setup: Setup) -> Text {
+  "{setup.fields[field].name} at {setup.nodes[id]}"
 }
 
 fn summary(nodes: Cluster) -> Text {
