@@ -286,7 +286,7 @@ fn rejoined<V: Equal + Copy>(take pieces: List<Piece<V>>) -> List<Piece<V>> {
   }
 
   pieces.sort_by_int(piece => -piece.area.top)
-  var finished = List<Piece<V>>(), open = List<Piece<V>>()
+  var finished = List<Piece<V>>(), open = List<Piece<V>>(), row = 0
   while pieces.pop() is some(piece) {
     invariant every cell: Cell {
       coverage(finished, cell) + coverage(open, cell) + coverage(pieces, cell)
@@ -298,9 +298,13 @@ fn rejoined<V: Equal + Copy>(take pieces: List<Piece<V>>) -> List<Piece<V>> {
         == copies(old pieces, cell, value)
     }
 
-    unswept = Rect { left: 0, top: piece.area.top, right: Int.max_value(), bottom: Int.max_value() }
-    still_open = remove_touching(edit open, unswept)
-    finished.append(replace(edit open, still_open))
+    if piece.area.top > row {
+      row = piece.area.top
+      unswept = Rect { left: 0, top: row, right: Int.max_value(), bottom: Int.max_value() }
+      still_open = remove_touching(edit open, unswept)
+      finished.append(replace(edit open, still_open))
+    }
+
     add_and_join(edit open, piece)
   }
 
