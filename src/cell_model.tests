@@ -163,7 +163,10 @@ pub fn Model.knows_just(edit self, node: Size, seen: Seen) {
 
 pub fn Model.check(self, actual: Replica) {
   names = @knowledge[actual.node].names
-  regions = List.filled_by(actual.fields.size, field => actual.regions(field, grid))
+  regions = List.filled_by(
+    actual.fields.size,
+    field => actual.sources[field].regions(actual.fields[field], grid),
+  )
   for (field, cell), log in @logs {
     holders = actual.fields[field].pieces.filter(piece => piece.area.has(cell))
     expect holders.size == 1

@@ -13,10 +13,15 @@ pub data TooLarge { cell: Cell }
 pub fn Export.new(field: Tiling<History>, start: Source) -> Export {
   // No dispute is hidden.
   claim every cell: Cell, value: History {
-    if holds(field.pieces, cell, value) and value.is_disputed(start.at(cell)) { fails Disputed }
+    if holds(field.pieces, cell, value)
+        and start.at(cell) returns ground
+        and value.is_disputed(ground) returns true {
+      fails Disputed
+    }
   }
 
   // Each cell is there once, with just the writer's value.
+  claim if succeeds { result.start == start and result.grid == field.bounds }
   claim if succeeds {
     every cell: Cell {
       coverage(result.regions, cell) == Int(field.bounds.has(cell))
@@ -24,17 +29,17 @@ pub fn Export.new(field: Tiling<History>, start: Source) -> Export {
   }
 
   claim every cell: Cell, value: History {
-    if succeeds and holds(field.pieces, cell, value) {
-      value.forms(start.at(cell)).size <= 1
-        and holds(result.regions, cell, value.forms(start.at(cell)))
+    if succeeds
+        and holds(field.pieces, cell, value)
+        and start.at(cell) returns ground
+        and value.forms(ground) returns forms {
+      forms.size <= 1 and holds(result.regions, cell, forms)
     }
   }
 
   regions = start.regions(field, field.bounds)
   if regions.any(is_disputed) {
-    fail Disputed {
-      cell_count: regions.filter(is_disputed).sum(region => region.area.cell_count()),
-    }
+    fail Disputed { cell_count: source.disputes(regions).sum(region => region.area.cell_count()) }
   }
 
   for region in regions { check_size(region, start) }

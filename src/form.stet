@@ -73,6 +73,23 @@ pub fn distinct(forms: [Form], ground: Ground) -> List<Form> {
   kept
 }
 
+pub spec fn is_untied(forms: [Form], ground: Ground) -> Bool {
+  every one in forms {
+    every other in forms { one == other or one.total(ground) != other.total(ground) }
+  }
+}
+
+// This is why a piece only has to be cut where its forms tie.
+pub proof fn untied_cells_agree(forms: [Form], here: Ground, there: Ground) {
+  about first_of_each(forms, here), first_of_each(forms, there)
+
+  require is_untied(forms, here), is_untied(forms, there)
+
+  claim first_of_each(forms, here) == first_of_each(forms, there)
+
+  if not forms.is_empty() { untied_cells_agree(forms[..forms.size - 1], here, there) }
+}
+
 pub Form is Shown {
   fn text(self) -> Text {
     match self {

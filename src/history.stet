@@ -37,7 +37,7 @@ pub type Action =
 pub fn History.new(first: Form) -> History { replaced(version.start, first) }
 
 fn replaced(stamp: Stamp, base: Form) -> History {
-  claim every ground: Ground { result.values(ground) == [base.value(ground)] }
+  claim result.alternatives() == [Alternative { origin: stamp, base }]
 
   with_one_head(stamp, [Alternative { origin: stamp, base }])
 }
@@ -156,8 +156,8 @@ pub fn History.after(self, stamp: Stamp, action: Action, ground: Ground) -> Hist
 
   // An adjustment moves each value but a hole by its amount. So where there's no hole, it neither
   // starts a dispute nor ends one.
-  claim if action is :add(amount) {
-    is_moved(result.alternatives(), @alternatives(), amount, ground)
+  claim if action is :add(amount) and result.alternatives() returns moved {
+    is_moved(moved, @alternatives(), amount, ground)
   }
 
   claim if action is :add(amount)
@@ -165,6 +165,10 @@ pub fn History.after(self, stamp: Stamp, action: Action, ground: Ground) -> Hist
       and @values(ground) returns before
       and result.values(ground) returns values {
     values == before.map(value => value + amount)
+  } by {
+    if action is :add(added) and result.alternatives() returns moved {
+      values_move_together(moved, @alternatives(), added, ground)
+    }
   }
 
   claim if action is :add(amount) {
@@ -215,13 +219,28 @@ pub fn History.settled(self, stamp: Stamp, action: Action, forms: [Form]) -> His
 }
 
 fn History.adjusted(self, adjustment: Adjustment) -> History {
-  claim is_adjusted(result.alternatives(), @alternatives(), [adjustment])
+  claim if result.alternatives() returns after { is_adjusted(after, @alternatives(), [adjustment]) }
 
   var alternatives = @alternatives()
   for edit alternative in alternatives { alternative.adjustments.push(adjustment) }
 
   prove is_oldest_first(alternatives)
   with_one_head(adjustment.stamp, alternatives)
+}
+
+proof fn values_move_together(
+  after: [Alternative],
+  before: [Alternative],
+  amount: Int,
+  ground: Ground,
+) {
+  require is_moved(after, before, amount, ground), not has_hole(before, ground)
+  claim without_repeats(after.map(each => each.total(ground)))
+    == without_repeats(before.map(each => each.total(ground))).map(total => total + amount)
+
+  totals = before.map(each => each.total(ground))
+  prove after.map(each => each.total(ground)) == totals.map(total => total + amount)
+  moving_keeps_repeats(totals, amount)
 }
 
 pub proof fn moving_keeps_repeats(numbers: [Int], amount: Int) {

@@ -2,7 +2,7 @@
 import ./form { no_map }
 import ./history { Action, History }
 import ./rect { Cell, Rect }
-import ./source { Region, Source }
+import ./source { Source }
 import ./tiling { Piece, Tiling, coverage, holds }
 import ./version { NodeId, Seen, Stamp }
 
@@ -52,10 +52,6 @@ pub spec fn Replica.has(self, field: FieldId, cell: Cell, value: History) -> Boo
 
 pub fn Replica.piece_count(self) -> Int { @fields.sum(field => field.pieces.size) }
 
-pub fn Replica.regions(self, field: FieldId, window: Rect) -> List<Region> {
-  @sources[field].regions(@fields[field], window)
-}
-
 // The stamp of this node's latest edit.
 pub spec fn Replica.last_stamp(self) -> Stamp { Stamp { time: @seen.time_of(@node), node: @node } }
 
@@ -75,12 +71,11 @@ pub fn Replica.make(edit self, change: Edit) {
 
   // Each cell of the area changes as it would alone.
   claim every cell: Cell, before: History {
-    if change.area.has(cell) and (old self).has(change.field, cell, before) {
-      @has(
-        change.field,
-        cell,
-        before.after(@last_stamp(), change.action, @sources[change.field].at(cell)),
-      )
+    if change.area.has(cell)
+        and (old self).has(change.field, cell, before)
+        and @sources[change.field].at(cell) returns ground
+        and before.after(@last_stamp(), change.action, ground) returns edited {
+      @has(change.field, cell, edited)
     }
   }
 
@@ -96,14 +91,30 @@ pub fn Replica.make(edit self, change: Edit) {
 
   // Only settling depends on the map, since it changes just the cells that are disputed.
   if change.action is :settle(_) | :pick(_) and @sources[change.field] is :map(_) {
-    disputes = @regions(change.field, change.area).filter(source.is_disputed)
-    @fields[change.field].overlay(
-      disputes,
-      (before, forms) => before.settled(stamp, change.action, forms),
-    )
+    settle_on_map(edit @fields[change.field], @sources[change.field], stamp, change)
   } else {
     @fields[change.field].update(change.area, before => before.after(stamp, change.action, no_map))
   }
+}
+
+fn settle_on_map(edit field: Tiling<History>, start: Source, stamp: Stamp, change: Edit) {
+  claim every cell: Cell, before: History {
+    if change.area.has(cell)
+        and holds(old field.pieces, cell, before)
+        and start.at(cell) returns ground
+        and before.forms(ground) returns forms {
+      holds(field.pieces, cell, before.settled(stamp, change.action, forms))
+    }
+  }
+
+  claim every cell: Cell, before: History {
+    if not change.area.has(cell) and holds(old field.pieces, cell, before) {
+      holds(field.pieces, cell, before)
+    }
+  }
+
+  disputes = source.disputes(start.regions(field, change.area))
+  field.overlay(disputes, (before, forms) => before.settled(stamp, change.action, forms))
 }
 
 // Returns none if the peer lacks nothing. No log is needed, since the pieces say what's new.

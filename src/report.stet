@@ -11,7 +11,7 @@ const max_drawn_side = 40
 
 pub fn values(title: Str, field: Tiling<History>, start: Source, window: Rect) -> List<Text> {
   regions = start.regions(field, window)
-  disputes = regions.filter(is_disputed)
+  disputes = source.disputes(regions)
   disputed_cells = disputes.sum(region => region.area.cell_count())
 
   var lines: List<Text> = [

@@ -19,7 +19,7 @@ fn after_clash(numbers: [Int], actions: [Action]) -> Replica {
 }
 
 fn listed(state: Replica) -> List<Text> {
-  state.regions(0, grid).map(region => "{region.area} {region.value}")
+  state.sources[0].regions(state.fields[0], grid).map(region => "{region.area} {region.value}")
 }
 
 test "a rough map is one piece, even when it's adjusted all over and settled" {
