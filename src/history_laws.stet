@@ -73,7 +73,6 @@ pub proof fn adjustments_add_together(
   here = before.after(ours.stamp, :add(ours.amount), ground)
   there = before.after(theirs.stamp, :add(theirs.amount), ground)
   both = merged(here, we_saw, there, they_saw)
-  prove both.heads.has(here.heads[0]) and both.heads.has(there.heads[0])
   pool_has_both(
     both.alternatives(),
     history.offered_by(both.heads),
@@ -112,7 +111,6 @@ proof fn pool_has_both(
   claim is_moved(pooled, before, ours.amount + theirs.amount, ground)
 
   prove counts_once(here) and counts_once(there)
-  prove counts_once(pooled)
   prove every each in pooled {
     rests_on(pooled, each.origin) and rests_on(before, each.origin)
   }

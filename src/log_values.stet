@@ -118,10 +118,6 @@ proof fn offers_are_explained(log: [Event], seen: Seen, cell: History) {
     event.is_in(seen) == any top in tops { event.is_in(top.seen) }
   }
 
-  prove every top in tops {
-    every each in top.head.alternatives { offered.has(each) }
-  }
-
   prove every each in offered {
     any top in tops { top.head.alternatives.has(each) }
   }
@@ -150,7 +146,6 @@ proof fn union_is_explained(log: [Event], seen: Seen, tops: [Event], offered: [A
 
   claim explains(log, seen, offered)
 
-  prove invents_nothing(log, seen, offered)
   prove every top in tops {
     every event in log {
       if stands(log, seen, event) and event.is_in(top.seen) { stands(log, top.seen, event) }
@@ -305,7 +300,6 @@ pub proof fn replacement_has_its_total(
   origin = event.head.stamp
   later = log.filter(each => is_added_after(seen, origin, each))
   added = later.map(each => adjustment_of(each))
-  prove later.all_distinct(each => each.head.stamp)
   if held.first_where(each => each.origin == origin) is some(kept) {
     prove has_base(held, origin, kept.base)
     prove every each: Adjustment {
