@@ -3,6 +3,9 @@ import server/scenarios { CommandResult, check_all_or_nothing, read_file, run_co
 
 const ridge: Str = embed "../examples/ridge.txt"
 const ridge_output: Str = embed "../examples/ridge.out"
+const coast: Str = embed "../examples/coast.txt"
+const coast_map: Str = embed "../examples/coast.asc"
+const coast_output: Str = embed "../examples/coast.out"
 const header = "grid 3x1\nnodes ann bob\nfield height 0\n"
 
 const terrain_header = "ncols 4\nnrows 3\nxllcorner 10.5\nyllcorner -3.25\ncellsize 0.250\n"
@@ -33,6 +36,16 @@ fn run_on_terrain(lines: [Str]) -> CommandResult {
 test "the example prints its fields and disputes" with scenarios {
   with_tool(() => {
     expect run_command("run ridge.txt") == CommandResult { stdout: ridge_output }
+  })
+}
+
+test "the other example goes from file to file" with scenarios {
+  with_tool(() => {
+    write_file("examples/coast.asc", coast_map)
+    write_file("tmp/corrected.asc", "an older map")
+    expect run_command("run -", input: coast) == CommandResult { stdout: coast_output }
+    expect read_file("tmp/corrected.asc")
+      == coast_map.replace("20 30 40", "25 35 45").replace("75 70 90", "80 75 95")
   })
 }
 
