@@ -3,9 +3,8 @@
 ## Open questions
 The spec and its tickets leave these open. Each has the answer that the program gives today.
 
-- **What should `write` do with a value beyond 64 bits?** Sums are exact, but such a map couldn't be read back. So it counts as a file that can't be written: nothing is written, the message names a cell, and the run stops with 2.
-- **May a value that isn't a hole be written as the `NODATA_value`?** Yes. If adjustments bring a cell to just that number, later ones still move it, but a map that's written meanwhile has a hole there for whoever reads it.
-- **Should a script be kept inside the working folder?** It isn't. A path may be absolute or use `..`, so a script can replace any file that its user can.
+- **Can an edit be undone once it has been sent?** No, that `undo` is skipped, though the ticket names no such exception. Another node would keep the edit, and may have built on it, so taking it back would break rule 5. A node can't tell what becomes of a patch, so an edit counts as sent even if the patch was lost, or its receiver crashed. Hearing from others doesn't stop an undo, and nor does sending a `settle` or `pick` that changed no cell.
+- **Do other nodes still hear of an undone edit's logical time?** Yes, as they do of a `settle` that changed no cell. Until then the nodes aren't in step, and afterward their edits come later than it.
 
 ## Rules that must always hold
 1. Every cell of a field lies in exactly one piece, and no piece leaves the grid.
@@ -17,6 +16,8 @@ The spec and its tickets leave these open. Each has the answer that the program 
 7. Neighboring cells with one history share a piece, so the cost follows the edits and not the size of the grid. However rough a map is, it's one piece while it's untouched, or adjusted all over.
 8. A written map never hides a dispute that its writer could see, and reads back as exactly the writer's values.
 9. A file is replaced whole or not at all.
+10. An edit followed at once by its undo leaves every value, dispute and piece as it was.
+11. An undo that's skipped changes nothing.
 
 ## Other rules
 - A disputed cell has the value that rests on the oldest replacement. So where a replacement clashes with an adjustment, the adjusted value stands and the replacement is the alternative.
@@ -29,14 +30,15 @@ The spec and its tickets leave these open. Each has the answer that the program 
 - Settling is a replacement, so it can clash with an edit that its author hadn't seen.
 - `pick` leaves a cell disputed if it has fewer values than the number that was picked.
 - Adjusting by 0, or setting a cell to the value that it has, is still an edit and can clash.
-- A line that edits, prints or sends at a node that's down is skipped. The output says so, and the exit code is still 0, unless the line is a `write`.
-- A node saves at each of its own edits, at every fourth tick and at the end of `sync`. A crash loses what it has heard since, even by `send`, until it hears that again.
+- A line that edits, undoes, prints or sends at a node that's down is skipped. The output says so, and the exit code is still 0, unless the line is a `write`.
+- A node saves at each of its own edits and undos, at every fourth tick and at the end of `sync`. A crash loses what it has heard since, even by `send`, until it hears that again.
 - A node that crashes by chance restarts after 1 to 5 ticks. One that a script crashes stays down until `restart` or `sync`.
 - `restart` does nothing to a node that's up.
 - A new `split` takes the place of the last one. `send` ignores splits and faults.
 - Numbers in a script have to fit in 64 bits, and their sums are exact beyond that.
 - If any ticks have passed, the last line counts the messages and crashes, and says whether the nodes are in step: all up, and having seen the same edits.
 - In that line, a message counts as lost if chance or a split stopped every copy of it. One that reaches a node that's down is ignored, and doesn't count as lost.
+- A value that adjustments bring to just the `NODATA_value` isn't a hole, so later ones still move it.
 - A picked `map+5` is still a hole where the map has one, and nowhere else. A picked plain number is a hole if it's the `NODATA_value`.
 - A map's header ends at the first line that doesn't begin with a letter. Blank lines and a byte-order mark are dropped.
 - A keyword may be repeated, but `ncols`, `nrows` and `NODATA_value` have to give the same number each time.
