@@ -210,11 +210,16 @@ pub fn History.after(self, stamp: Stamp, action: Action, ground: Ground) -> Hist
 
 // Returns the history after settling a cell whose values have these forms.
 pub fn History.settled(self, stamp: Stamp, action: Action, forms: [Form]) -> History {
-  if forms.size <= 1 { return self }
-  match action {
-    :settle(value) => replaced(stamp, :plain(value))
-    :pick(index) if forms.get(index) is some(picked) => replaced(stamp, picked)
-    else => self
+  replaced(stamp, action.choice(forms) else return self)
+}
+
+// Returns the form that settles such a cell, or none if this leaves it as it is.
+pub fn Action.choice(self, forms: [Form]) -> Form? {
+  if forms.size <= 1 { return none }
+  match self {
+    :settle(value) => :plain(value)
+    :pick(index) => forms.get(index)
+    else => none
   }
 }
 

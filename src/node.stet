@@ -27,7 +27,7 @@ pub type Storage {
 // Only claims call this. It's ordinary code because a spec function can't call a method that edits.
 fn after_record(take before: Replica, record: Record) -> Replica? {
   match record {
-    :made(change) => before.make(change)
+    :made(change) => _ = before.make(change)
     :merged(patch) => if before.merge(patch) is not :merged { return none }
   }
 
@@ -94,7 +94,7 @@ pub fn Node.start(take storage: Storage) -> Node {
     invariant replayed(storage.checkpoint, storage.journal[..at]) == restored
 
     match record {
-      :made(change) => restored.make(change)
+      :made(change) => _ = restored.make(change)
       :merged(patch) => if restored.merge(patch) is not :merged {
         panic("a saved patch merges as it did the first time")
       }
@@ -122,7 +122,7 @@ pub fn Node.save(edit self) {
 pub fn Node.make(edit self, change: Edit) {
   claim after_record(old @replica, :made(change)) == @replica and @storage.saved == @replica
 
-  @replica.make(change)
+  _ = @replica.make(change)
   if edit @unsaved is some(records) { records.push(:made(change)) }
   @storage.save(@replica, replace(edit @unsaved, []))
 }

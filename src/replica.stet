@@ -3,13 +3,17 @@ import ./form { no_map }
 import ./history { Action, History }
 import ./rect { Cell, Rect }
 import ./source { Source }
-import ./tiling { Piece, Tiling, coverage, holds }
+import ./tiling { Piece, Tiling, can_restore, coverage, holds }
 import ./version { NodeId, Seen, Stamp }
 
 // A field's position in the list of all fields.
 pub type FieldId = Size
 
 pub data Edit { field: FieldId, area: Rect, action: Action }
+
+// Takes an edit back. It has the cells that the edit changed, as they would be without it, and no
+// pieces at all if it changed none.
+pub data Undo { field: FieldId, pieces: List<Piece<History>> }
 
 // All that a sender knows beyond `since`: for each field, the pieces that have a newer edit.
 pub data Patch { since: Seen, seen: Seen, fields: List<List<Piece<History>>> }
@@ -50,12 +54,27 @@ pub spec fn Replica.has(self, field: FieldId, cell: Cell, value: History) -> Boo
   field < @fields.size and holds(@fields[field].pieces, cell, value)
 }
 
+// Says whether this would be the cell's history after an undo.
+pub spec fn Replica.would_have(
+  self,
+  undo: Undo,
+  field: FieldId,
+  cell: Cell,
+  value: History,
+) -> Bool {
+  if field == undo.field and coverage(undo.pieces, cell) > 0 {
+    coverage(undo.pieces, cell) == 1 and holds(undo.pieces, cell, value)
+  } else {
+    @has(field, cell, value)
+  }
+}
+
 pub fn Replica.piece_count(self) -> Int { @fields.sum(field => field.pieces.size) }
 
 // The stamp of this node's latest edit.
 pub spec fn Replica.last_stamp(self) -> Stamp { Stamp { time: @seen.time_of(@node), node: @node } }
 
-pub fn Replica.make(edit self, change: Edit) {
+pub fn Replica.make(edit self, change: Edit) -> Undo {
   require change.field < @fields.size
 
   // The edit's stamp is new, and is later than every one that the node had seen.
@@ -87,17 +106,32 @@ pub fn Replica.make(edit self, change: Edit) {
     }
   }
 
+  // Undoing it would give every cell its history back.
+  claim result.field == change.field
+  claim every field: FieldId, cell: Cell, before: History {
+    if (old self).has(field, cell, before) { @would_have(result, field, cell, before) }
+  }
+
   stamp = @seen.stamp_next(@node)
 
   // Only settling depends on the map, since it changes just the cells that are disputed.
-  if change.action is :settle(_) | :pick(_) and @sources[change.field] is :map(_) {
+  pieces = if change.action is :settle(_) | :pick(_) and @sources[change.field] is :map(_) {
     settle_on_map(edit @fields[change.field], @sources[change.field], stamp, change)
   } else {
     @fields[change.field].update(change.area, before => before.after(stamp, change.action, no_map))
   }
+
+  Undo { field: change.field, pieces }
 }
 
-fn settle_on_map(edit field: Tiling<History>, start: Source, stamp: Stamp, change: Edit) {
+// Returns the area's pieces as they were, if any cell changes.
+fn settle_on_map(
+  edit field: Tiling<History>,
+  start: Source,
+  stamp: Stamp,
+  change: Edit,
+) -> List<Piece<History>> {
+  claim can_restore(result, field.pieces, old field.pieces)
   claim every cell: Cell, before: History {
     if change.area.has(cell)
         and holds(old field.pieces, cell, before)
@@ -113,8 +147,25 @@ fn settle_on_map(edit field: Tiling<History>, start: Source, stamp: Stamp, chang
     }
   }
 
-  disputes = source.disputes(start.regions(field, change.area))
+  part = field.cropped(change.area) else return []
+  disputes = source.disputes(start.regions(part, change.area))
   field.overlay(disputes, (before, forms) => before.settled(stamp, change.action, forms))
+
+  changes_a_cell = disputes.any(region => change.action.choice(region.value) is not none)
+  if changes_a_cell { part.pieces } else { [] }
+}
+
+// The edit's stamp still counts as seen, so it's never used again.
+pub fn Replica.take_back(edit self, undo: Undo) {
+  require undo.field < @fields.size
+  claim @seen == old @seen
+  claim every field: FieldId, cell: Cell, edited: History, restored: History {
+    if (old self).has(field, cell, edited) and (old self).would_have(undo, field, cell, restored) {
+      @has(field, cell, restored)
+    }
+  }
+
+  @fields[undo.field].overlay(undo.pieces, (_, restored) => restored)
 }
 
 // Returns none if the peer lacks nothing. No log is needed, since the pieces say what's new.

@@ -5,7 +5,7 @@ import ./small_grid { Corners, area_at, grid, random_action, random_corners }
 fn new_replica(node: NodeId) -> Replica { Replica(node, grid, sources()) }
 
 fn Replica.edit_height(edit self, area: Rect, action: Action) {
-  @make(Edit { field: 0, area, action })
+  _ = @make(Edit { field: 0, area, action })
 }
 
 fn Replica.patch_to(self, peer: Replica) -> Patch {
@@ -66,6 +66,19 @@ type Step =
   | offer(Peer, Peer)
   | deliver(Peer, u8)  // counts back from the newest patch
 
+// Undoing an edit at once would leave the same pieces as before it.
+fn Replica.make_and_check_undo(edit self, change: Edit) {
+  before = copy self
+  undo = @make(change)
+  is_unchanged =
+    @fields[change.field].pieces.all(piece => before.fields[change.field].pieces.has(piece))
+  expect undo.pieces.is_empty() == is_unchanged
+
+  var undone = copy self
+  undone.take_back(undo)
+  cell_model.check_same_pieces(undone, before)
+}
+
 fn check_against_model(steps: [Step]) {
   var replicas = List.filled_by(3, node => new_replica(node)), model = Model(3)
   var offered = List<(Patch, Knowledge)>()
@@ -73,7 +86,7 @@ fn check_against_model(steps: [Step]) {
     match step {
       :make(node, field, corners, action) => {
         change = Edit { field, area: corners.area(), action }
-        replicas[node].make(change)
+        replicas[node].make_and_check_undo(change)
         model.make(node, change)
         model.check(replicas[node])
         model.check_export(replicas[node], field)

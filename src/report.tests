@@ -4,9 +4,9 @@ import ./small_grid { area_at, map_of }
 fn clashing_field() -> Tiling<History> {
   grid = area_at(0, 0, 100, 2)
   var ann = Replica(0, grid, [:flat(100)]), bob = Replica(1, grid, [:flat(100)])
-  ann.make(Edit { field: 0, area: area_at(0, 0, 3, 2), action: :set(7) })
+  _ = ann.make(Edit { field: 0, area: area_at(0, 0, 3, 2), action: :set(7) })
   for x in 1..4 {
-    bob.make(Edit { field: 0, area: area_at(x, 1, 1, 1), action: :add(-5) })
+    _ = bob.make(Edit { field: 0, area: area_at(x, 1, 1, 1), action: :add(-5) })
   }
 
   expect ann.merge(bob.patch_for(ann.seen) else panic("bob has news")) == :merged
@@ -42,7 +42,7 @@ test "a dispute lists all of its values, however many there are" {
   var ann = Replica(0, grid, [:flat(100)])
   for id in 1..=3 {
     var peer = Replica(id, grid, [:flat(100)])
-    peer.make(Edit { field: 0, area: grid, action: :set(10 - id) })
+    _ = peer.make(Edit { field: 0, area: grid, action: :set(10 - id) })
     expect ann.merge(peer.patch_for(version.Seen()) else panic("the peer has news")) == :merged
   }
 
@@ -63,9 +63,9 @@ test "a listed value that comes from the map has its form, over holes too" {
   grid = area_at(0, 0, 41, 1)
   map = map_of(41, List.filled_by(41, x => x % 3), no_data: 0)
   var ann = Replica(0, grid, [map])
-  ann.make(Edit { field: 0, area: area_at(0, 0, 1, 1), action: :set(0) })
-  ann.make(Edit { field: 0, area: area_at(0, 0, 20, 1), action: :add(5) })
-  ann.make(Edit { field: 0, area: area_at(10, 0, 10, 1), action: :add(-5) })
+  _ = ann.make(Edit { field: 0, area: area_at(0, 0, 1, 1), action: :set(0) })
+  _ = ann.make(Edit { field: 0, area: area_at(0, 0, 20, 1), action: :add(5) })
+  _ = ann.make(Edit { field: 0, area: area_at(10, 0, 10, 1), action: :add(-5) })
   expect values("height", ann.fields[0], map, grid) == [
     "height, 0,0 41x1: 0 of 41 cells disputed",
     "  0,0 1x1: 0",

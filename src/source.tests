@@ -11,7 +11,7 @@ fn after_clash(numbers: [Int], actions: [Action]) -> Replica {
   var first = Replica(0, grid, sources)
   for index, action in actions {
     var peer = Replica(index + 1, grid, sources)
-    peer.make(Edit { field: 0, area: grid, action })
+    _ = peer.make(Edit { field: 0, area: grid, action })
     expect first.merge(peer.patch_for(version.Seen()) else panic("the peer has news")) == :merged
   }
 
@@ -25,7 +25,7 @@ fn listed(state: Replica) -> List<Text> {
 test "a rough map is one piece, even when it's adjusted all over and settled" {
   actions: List<Action> = each([], [:add(5)], [:add(5), :add(-1)])
   var state = after_clash([1, -9, 3, 4, 5, 6, -9, 8, 9], actions)
-  state.make(Edit { field: 0, area: area_at(1, 1, 2, 1), action: each(:settle(1), :pick(0)) })
+  _ = state.make(Edit { field: 0, area: area_at(1, 1, 2, 1), action: each(:settle(1), :pick(0)) })
   expect state.piece_count() == 1
 }
 
@@ -43,6 +43,6 @@ test "pick counts each cell's own values" {
     (1, "0,0 3x1 [2]; 0,1 3x2 [1]"),
     (2, "0,0 3x1 [map, 2]; 0,1 3x1 [map, 1]; 0,2 3x1 [2]"),
   )
-  state.make(Edit { field: 0, area: grid, action: :pick(index) })
+  _ = state.make(Edit { field: 0, area: grid, action: :pick(index) })
   expect listed(state).join("; ") == regions
 }

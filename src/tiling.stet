@@ -27,6 +27,16 @@ proof fn copies_cover<V: Equal>(pieces: [Piece<V>], cell: Cell, value: V) {
   claim copies(pieces, cell, value) <= coverage(pieces, cell)
 }
 
+// Says whether laying the `kept` pieces over `after` would give each cell its value from `before`.
+pub spec fn can_restore<V: Equal>(kept: [Piece<V>], after: [Piece<V>], before: [Piece<V>]) -> Bool {
+  (every cell: Cell { coverage(kept, cell) <= coverage(before, cell) })
+    and every cell: Cell, value: V {
+      if coverage(before, cell) == 1 and holds(before, cell, value) {
+        if coverage(kept, cell) == 0 { holds(after, cell, value) } else { holds(kept, cell, value) }
+      }
+    }
+}
+
 pub fn Tiling.filled<V>(bounds: Rect, take value: V) -> Tiling<V> {
   Tiling { bounds, pieces: [Piece { area: bounds, value }] }
 }
@@ -39,8 +49,14 @@ pub fn Tiling.at<V: Equal + Copy>(self, cell: Cell) -> V? {
   @pieces[index].value
 }
 
-// Changes the value of each cell in an area, by splitting pieces and then rejoining them.
-pub fn Tiling.update<V: Equal + Copy + Owned>(edit self, area: Rect, change: fn(V) -> V) {
+// Changes the value of each cell in an area, by splitting pieces and then rejoining them. Returns
+// the cells that changed, with the values that they had.
+pub fn Tiling.update<V: Equal + Copy + Owned>(
+  edit self,
+  area: Rect,
+  change: fn(V) -> V,
+) -> List<Piece<V>> {
+  claim can_restore(result, @pieces, old @pieces)
   claim every cell: Cell, value: V {
     if holds(old @pieces, cell, value) {
       holds(@pieces, cell, if area.has(cell) { change(value) } else { value })
@@ -86,6 +102,27 @@ pub fn Tiling.view<V: Equal, W: Equal + Copy>(
     if window.has(cell) and holds(@pieces, cell, value) { holds(result, cell, summary(value)) }
   }
 
+  tidied(@clipped(window, summary))
+}
+
+// Returns the part that's inside a window, if any is.
+pub fn Tiling.cropped<V: Equal + Copy>(self, window: Rect) -> Tiling<V>? {
+  Tiling { bounds: try @bounds.overlap(window), pieces: @clipped(window, each => each) }
+}
+
+fn Tiling.clipped<V: Equal, W: Equal + Copy>(
+  self,
+  window: Rect,
+  summary: fn(V) -> W,
+) -> List<Piece<W>> {
+  claim every cell: Cell {
+    coverage(result, cell) == Int(window.has(cell) and @bounds.has(cell))
+  }
+
+  claim every cell: Cell, value: V {
+    if window.has(cell) and holds(@pieces, cell, value) { holds(result, cell, summary(value)) }
+  }
+
   var visible = List<Piece<W>>()
   for at, piece in @pieces {
     invariant every cell: Cell {
@@ -103,7 +140,7 @@ pub fn Tiling.view<V: Equal, W: Equal + Copy>(
     }
   }
 
-  tidied(visible)
+  visible
 }
 
 // Joins the pieces that can join, and puts them in reading order.
@@ -120,7 +157,8 @@ fn update_pieces<V: Equal + Copy + Owned>(
   edit pieces: List<Piece<V>>,
   area: Rect,
   change: fn(V) -> V,
-) {
+) -> List<Piece<V>> {
+  claim can_restore(result, pieces, old pieces)
   claim every cell: Cell { coverage(pieces, cell) == coverage(old pieces, cell) }
   claim every cell: Cell, value: V {
     if holds(old pieces, cell, value) {
@@ -130,7 +168,9 @@ fn update_pieces<V: Equal + Copy + Owned>(
 
   // Only a piece that touches the area can be split, or can join one that was.
   near = remove_touching(edit pieces, area)
-  pieces.append(rejoined(split(near, area, change)))
+  (parts, replaced) = split(near, area, change)
+  pieces.append(rejoined(parts))
+  replaced
 }
 
 // Halves the layer again and again, and gives each half only the pieces near it, so that a large
@@ -157,7 +197,8 @@ fn overlay_pieces<V: Equal + Copy + Owned, W: Equal + Copy + Owned>(
 
   if layer.is_empty() { return }
   if layer is [only] {
-    return update_pieces(edit pieces, only.area, value => combine(value, only.value))
+    _ = update_pieces(edit pieces, only.area, value => combine(value, only.value))
+    return
   }
 
   extent = extent_of(layer)
@@ -244,17 +285,24 @@ pub fn add_pieces<V: Equal + Copy>(edit pieces: List<Piece<V>>, areas: [Rect], v
   for area in areas { pieces.push(Piece { area, value }) }
 }
 
-// Cuts the pieces along an area's edges, and changes the parts that are inside it.
-fn split<V: Equal + Copy>(pieces: [Piece<V>], area: Rect, change: fn(V) -> V) -> List<Piece<V>> {
-  claim every cell: Cell { coverage(result, cell) == coverage(pieces, cell) }
+// Cuts the pieces along an area's edges, and changes the parts that are inside it. Returns all the
+// parts, and then those that changed, as they were.
+fn split<V: Equal + Copy>(
+  pieces: [Piece<V>],
+  area: Rect,
+  change: fn(V) -> V,
+) -> (List<Piece<V>>, List<Piece<V>>) {
+  claim can_restore(result.1, result.0, pieces)
+  claim every cell: Cell { coverage(result.0, cell) == coverage(pieces, cell) }
   claim every cell: Cell, value: V {
     if holds(pieces, cell, value) {
-      holds(result, cell, if area.has(cell) { change(value) } else { value })
+      holds(result.0, cell, if area.has(cell) { change(value) } else { value })
     }
   }
 
-  var parts = List<Piece<V>>()
+  var parts = List<Piece<V>>(), replaced = List<Piece<V>>()
   for at, piece in pieces {
+    invariant can_restore(replaced, parts, pieces[..at])
     invariant every cell: Cell { coverage(parts, cell) == coverage(pieces[..at], cell) }
     invariant every cell: Cell, value: V {
       if holds(pieces[..at], cell, value) {
@@ -263,14 +311,16 @@ fn split<V: Equal + Copy>(pieces: [Piece<V>], area: Rect, change: fn(V) -> V) ->
     }
 
     if piece.area.overlap(area) is some(inside) {
-      parts.push(Piece { area: inside, value: change(piece.value) })
+      changed = change(piece.value)
+      if changed != piece.value { replaced.push(Piece { area: inside, value: piece.value }) }
+      parts.push(Piece { area: inside, value: changed })
       add_pieces(edit parts, piece.area.around(inside), piece.value)
     } else {
       parts.push(piece)
     }
   }
 
-  parts
+  (parts, replaced)
 }
 
 fn Piece.can_join<V: Equal>(self, other: Piece<V>) -> Bool {

@@ -15,7 +15,7 @@ fn Brush.applied_to(self, color: Int) -> Int {
 fn check_against_plain_grid(bounds: Rect, strokes: [(Rect, Brush)]) {
   var tiling = Tiling.filled(bounds, 0), colors = Map.of(cells_of(bounds), cell => (cell, 0))
   for (area, brush) in strokes {
-    tiling.update(area, color => brush.applied_to(color))
+    _ = tiling.update(area, color => brush.applied_to(color))
     for cell in cells_of(area) { colors[cell] = brush.applied_to(colors[cell]) }
 
     for cell, color in colors {
@@ -31,7 +31,10 @@ fn check_against_plain_grid(bounds: Rect, strokes: [(Rect, Brush)]) {
 
   // The same colors give the same pieces, even when they're painted a cell at a time.
   var repainted = Tiling.filled(bounds, 0)
-  for cell, color in colors { repainted.update(area_at(cell.x, cell.y, 1, 1), _ => color) }
+  for cell, color in colors {
+    _ = repainted.update(area_at(cell.x, cell.y, 1, 1), _ => color)
+  }
+
   expect Set.of(repainted.pieces) == Set.of(tiling.pieces)
 }
 
@@ -51,16 +54,16 @@ test "so they do after many strokes on a larger grid" {
 
 test "a piece splits around a change, and rejoins when it's undone" {
   var tiling = Tiling.filled(area_at(0, 0, Int.max_value(), Int.max_value()), 0)
-  tiling.update(area_at(10, 10, 5, 5), height => height + 1)
+  _ = tiling.update(area_at(10, 10, 5, 5), height => height + 1)
   expect tiling.pieces.size == 5
-  tiling.update(area_at(10, 10, 5, 5), height => height - 1)
+  _ = tiling.update(area_at(10, 10, 5, 5), height => height - 1)
   expect tiling.pieces.size == 1
 }
 
 test "a view is cut to its window, and joins what looks the same" {
   var tiling = Tiling.filled(grid, 0)
-  tiling.update(area_at(0, 0, 2, 6), _ => 1)
-  tiling.update(area_at(2, 0, 2, 6), _ => 2)
+  _ = tiling.update(area_at(0, 0, 2, 6), _ => 1)
+  _ = tiling.update(area_at(2, 0, 2, 6), _ => 2)
   expect tiling.view(area_at(1, 1, 4, 2), height => height > 0) == [
     Piece { area: area_at(1, 1, 3, 2), value: true },
     Piece { area: area_at(4, 1, 1, 2), value: false },
@@ -81,13 +84,13 @@ test "a layer gives the same pieces as an update for each of its pieces" (
   above: List<Corners>,
 ) {
   var tiling = Tiling.filled(grid, 0), other = Tiling.filled(grid, 0)
-  for corners in below { tiling.update(corners.area(), color => (color + 1) % 3) }
-  for corners in above { other.update(corners.area(), color => (color + 1) % 3) }
+  for corners in below { _ = tiling.update(corners.area(), color => (color + 1) % 3) }
+  for corners in above { _ = other.update(corners.area(), color => (color + 1) % 3) }
   layer = other.pieces.filter(piece => piece.value > 0)
 
   var expected = copy tiling
   for piece in layer {
-    expected.update(piece.area, color => (color + piece.value) % 3)
+    _ = expected.update(piece.area, color => (color + piece.value) % 3)
   }
 
   tiling.overlay(layer, (ours, theirs) => (ours + theirs) % 3)
@@ -98,7 +101,7 @@ fn scribbled(edit rng: random.Rng) -> Tiling<Int> {
   var tiling = Tiling.filled(area_at(0, 0, 40, 40), 0)
   for _ in 0..40 {
     area = area_at(rng.below(29), rng.below(29), rng.between(1, 12), rng.between(1, 12))
-    tiling.update(area, color => (color + 1) % 3)
+    _ = tiling.update(area, color => (color + 1) % 3)
   }
 
   tiling
