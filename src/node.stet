@@ -1,16 +1,17 @@
 // The rules that a node follows: what it says to its peers, and what it saves so as to survive a
 // crash.
-import ./replica { Edit, Patch, Replica }
+import ./replica { Edit, Patch, Replica, Undo }
 import ./version { NodeId, Seen }
 
 // Nodes keep asking each other for news, so nothing has to be acknowledged or sent again.
 pub type Message = ask(Seen) | patch(Patch)
 
-type Record = made(Edit) | merged(Patch)
+type Record = made(Edit) | undone(Undo) | merged(Patch)
 
 fn piece_count(records: [Record]) -> Int {
   records.sum(record => match record {
     :made(_) => 0
+    :undone(undo) => undo.pieces.size
     :merged(patch) => patch.fields.sum(pieces => pieces.size)
   })
 }
@@ -28,6 +29,7 @@ pub type Storage {
 fn after_record(take before: Replica, record: Record) -> Replica? {
   match record {
     :made(change) => _ = before.make(change)
+    :undone(undo) => before.take_back(undo)
     :merged(patch) => if before.merge(patch) is not :merged { return none }
   }
 
@@ -54,6 +56,8 @@ pub type Node {
   pub readonly replica: Replica,
   pub readonly storage: Storage,
   unsaved: List<Record>? = [],
+  // Takes back the latest edit, while that can be done. It isn't saved, so a crash loses it.
+  pub readonly way_back: Undo? = none,
 }
   claim @storage.can_reach(@replica, @unsaved)
   claim @replica.seen.includes(@storage.saved.seen)
@@ -95,6 +99,7 @@ pub fn Node.start(take storage: Storage) -> Node {
 
     match record {
       :made(change) => _ = restored.make(change)
+      :undone(undo) => restored.take_back(undo)
       :merged(patch) => if restored.merge(patch) is not :merged {
         panic("a saved patch merges as it did the first time")
       }
@@ -122,9 +127,24 @@ pub fn Node.save(edit self) {
 pub fn Node.make(edit self, change: Edit) {
   claim after_record(old @replica, :made(change)) == @replica and @storage.saved == @replica
 
-  _ = @replica.make(change)
+  @way_back = @replica.make(change)
   if edit @unsaved is some(records) { records.push(:made(change)) }
   @storage.save(@replica, replace(edit @unsaved, []))
+}
+
+// Takes back the latest edit. Returns false if there's none that can be.
+pub fn Node.undo(edit self) -> Bool {
+  claim result == (old @way_back is not none) and @way_back is none
+  claim result or identical(self, old self)
+  claim if old @way_back is some(undo) {
+    after_record(old @replica, :undone(undo)) == @replica and @storage.saved == @replica
+  }
+
+  undo = @way_back.take() else return false
+  @replica.take_back(undo)
+  if edit @unsaved is some(records) { records.push(:undone(undo)) }
+  @storage.save(@replica, replace(edit @unsaved, []))
+  true
 }
 
 // Does a tick's chores, and returns the peer to ask for news. Each peer gets its turn.
@@ -151,9 +171,20 @@ pub fn Node.receive(edit self, take message: Message) -> Message? {
   }
 
   match take message {
-    :ask(seen) => :patch(try @replica.patch_for(seen))
+    :ask(seen) => {
+      patch = try @replica.patch_for(seen)
+
+      // An edit that has been sent is final. The peer may keep it, and an undo here would then
+      // leave the two different for good.
+      if @way_back is some(undo) and not undo.pieces.is_empty() { @way_back = none }
+      :patch(patch)
+    }
     :patch(patch) => {
-      if @replica.merge(patch) is :merged and edit @unsaved is some(records) {
+      we_saw = @replica.seen
+      if @replica.merge(patch) is not :merged { return none }
+
+      if edit @way_back is some(undo) { undo.merge(patch, we_saw) }
+      if edit @unsaved is some(records) {
         records.push(:merged(patch))
         if not is_worth_keeping(records, @replica) { @unsaved = none }
       }

@@ -62,14 +62,15 @@ test "each edit counts once after a restart, on both sides of a checkpoint" {
   }
 }
 
-type Step = make(Corners, Action) | pull | save | restart | change_places
+type Step = make(Corners, Action) | undo | pull | save | restart | change_places
 
-test "a node restarts as it was at its last edit or save" (steps: List<Step>) {
+test "a node restarts as it was at its last edit, undo or save" (steps: List<Step>) {
   var node = new_node(0), peer = new_node(1)
   var saved = copy node.replica, saved_by_peer = copy peer.replica
   for step in steps {
     match step {
       :make(corners, action) => node.make(Edit { field: 0, area: corners.area(), action })
+      :undo => if node.undo() { saved = copy node.replica }
       :pull => node.pull(edit peer)
       :save => node.save()
       :restart => node = node.restarted()
@@ -87,6 +88,7 @@ test "a node restarts as it was at its last edit or save" (steps: List<Step>) {
 fn Node.old_piece_count(self) -> Int {
   (@storage.journal + (@unsaved else [])).sum(record => match record {
     :made(_) => 0
+    :undone(undo) => undo.pieces.size
     :merged(patch) => patch.fields[0].size
   })
 }
@@ -108,4 +110,45 @@ test "a node that hears of many adjustments doesn't keep the field as it was aft
   expect bob.restarted().height(0) == [if is_saving { 61 } else { 0 }]
   bob.raise(0)
   expect bob.restarted().height(0) == [62]
+}
+
+test "an undo lasts through a restart, on both sides of a checkpoint, and no time is used twice" {
+  var ann = new_node(0)
+  for count in 1..=2 * max_journal_size {
+    ann.raise(0)
+    ann.raise(0)
+    expect ann.undo()
+    ann = ann.restarted()
+    expect ann.height(0) == [i128(count)] and ann.replica.seen.time_of(0) == 2 * count
+  }
+}
+
+test "an undo keeps what was heard since, and doesn't bring back what that replaced" {
+  var ann = new_node(0), bob = new_node(1)
+  ann.make(Edit { field: 0, area: grid, action: :add(5) })
+  bob.make(Edit { field: 0, area: area_at(0, 0, 1, 1), action: :set(80) })
+  bob.raise(1)
+  ann.pull(edit bob)
+  expect ann.height(0) == [5, 80] and ann.height(1) == [6]
+
+  expect ann.undo()
+  expect ann.height(0) == [80] and ann.height(1) == [1] and ann.height(2) == [0]
+}
+
+test "a reply to a question from before an undo still merges" {
+  var ann = new_node(0), bob = new_node(1)
+  ann.raise(0)
+  bob.raise(0)
+  late_reply = bob.receive(ann.ask()) else panic("bob has news")
+  expect ann.undo()
+  expect ann.receive(late_reply) is none
+  expect ann.height(0) == [1]
+}
+
+test "an edit can't be undone once it's in a patch, which may yet arrive" {
+  var ann = new_node(0)
+  ann.raise(0)
+  expect ann.receive(new_node(1).ask()) is not none
+  expect not ann.undo()
+  expect ann.height(0) == [1]
 }

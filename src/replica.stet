@@ -240,3 +240,13 @@ pub fn Replica.merge(edit self, patch: Patch) -> Receipt {
   @seen = @seen.union(patch.seen)
   :merged
 }
+
+// Keeps an undo up to date with a patch that its replica has merged, so that it takes back nobody
+// else's edit. The sender mustn't have seen the edit.
+pub fn Undo.merge(edit self, patch: Patch, we_saw: Seen) {
+  tiling.overlay_part(
+    edit @pieces,
+    patch.fields[@field],
+    (ours, theirs) => history.merged(ours, we_saw, theirs, patch.seen),
+  )
+}

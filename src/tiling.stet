@@ -223,6 +223,28 @@ fn overlay_pieces<V: Equal + Copy + Owned, W: Equal + Copy + Owned>(
   pieces.append(near)
 }
 
+// Like `Tiling.overlay`, for pieces that cover only a part of the grid.
+pub fn overlay_part<V: Equal + Copy + Owned>(
+  edit pieces: List<Piece<V>>,
+  layer: [Piece<V>],
+  combine: fn(V, V) -> V,
+) {
+  claim every cell: Cell { coverage(pieces, cell) == coverage(old pieces, cell) }
+  claim every cell: Cell, ours: V {
+    if holds(old pieces, cell, ours) and coverage(layer, cell) == 0 { holds(pieces, cell, ours) }
+  }
+
+  claim every cell: Cell, ours: V, theirs: V {
+    if holds(old pieces, cell, ours) and coverage(layer, cell) == 1 and holds(layer, cell, theirs) {
+      holds(pieces, cell, combine(ours, theirs))
+    }
+  }
+
+  if pieces.is_empty() { return }
+  extent = extent_of(pieces)
+  overlay_pieces(edit pieces, layer.filter(piece => piece.area.touches(extent)), combine)
+}
+
 fn extent_of<V>(pieces: [Piece<V>]) -> Rect {
   require not pieces.is_empty()
   claim every cell: Cell {
