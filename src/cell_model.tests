@@ -148,6 +148,22 @@ pub fn Model.make(edit self, author: Size, change: Edit) {
   @knowledge[author].names.add(name)
 }
 
+fn Model.latest_by(self, author: Size) -> Name {
+  @names.last_where(name => name.author == author) else panic("the node has made an edit")
+}
+
+// Says whether the author's latest edit changed a cell, and another node knows of it.
+pub fn Model.has_spread(self, author: Size) -> Bool {
+  name = @latest_by(author)
+  @logs.any((_, log) => log.events.has(name)) and @knowledge.count(each => each.names.has(name)) > 1
+}
+
+// No cell has ever had the edit. Only its name is left, so that no other edit gets it.
+pub fn Model.undo(edit self, author: Size) {
+  name = @latest_by(author)
+  for key in @logs.keys() { _ = @logs[key].events.swap_remove(name) }
+}
+
 pub fn Model.learn(edit self, node: Size, news: Knowledge) {
   @knowledge[node].names.add_all(news.names)
 }

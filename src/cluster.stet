@@ -57,6 +57,18 @@ pub fn Cluster.make(edit self, id: NodeId, change: Edit) {
   @running(id).make(change)
 }
 
+// Returns false if the node has no edit that can be undone.
+pub fn Cluster.undo(edit self, id: NodeId) -> Bool {
+  claim succeeds == (old @machines[id] is :up(_))
+  claim if succeeds and result {
+    @machines[id] is :up(author) and author.storage.saved == author.replica
+  } else {
+    identical(self, old self)
+  }
+
+  @running(id).undo()
+}
+
 // Gives one node all that another knows, at once and without the network.
 pub fn Cluster.send(edit self, sender: NodeId, receiver: NodeId) {
   question = @running(receiver).ask()

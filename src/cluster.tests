@@ -86,8 +86,12 @@ test "sync gets through whatever the faults are, saves, and leaves the faults as
   }
 }
 
-test "nodes that edit at once match the model through faults and crashes, and end up equal" {
-  seed = each(0..24)
+fn random_edit(edit rng: Rng) -> Edit {
+  area = random_corners(edit rng).area()
+  Edit { field: rng.below(3), area, action: random_action(edit rng) }
+}
+
+fn check_through_faults(seed: Size, is_undoing: Bool) {
   node_count = 2 + seed % 4
   var cluster = Cluster(node_count, grid, sources(), seed), model = Model(node_count)
   var rng = random.stream(seed, 1)
@@ -104,12 +108,12 @@ test "nodes that edit at once match the model through faults and crashes, and en
       seen = cluster.replica_of(id).seen catch NodeDown(_) { continue }
       model.knows_just(id, seen)
       if rng.chance(0.45) {
-        area = random_corners(edit rng).area()
-        change = Edit { field: rng.below(3), area, action: random_action(edit rng) }
+        change = random_edit(edit rng)
         cluster.make(id, change)
         model.make(id, change)
       }
 
+      if is_undoing and rng.chance(0.4) and cluster.undo(id) { model.undo(id) }
       model.check(cluster.replica_of(id))
     }
   }
@@ -125,6 +129,52 @@ test "nodes that edit at once match the model through faults and crashes, and en
   for id in 0..node_count {
     model.learn_all(id)
     model.check(cluster.replica_of(id))
+    cell_model.check_same_pieces(cluster.replica_of(id), cluster.replica_of(0))
+  }
+}
+
+test "nodes that edit at once match the model through faults and crashes, and end up equal" {
+  check_through_faults(each(0..24), false)
+}
+
+test "so do nodes that also undo" { check_through_faults(each(0..24), true) }
+
+test "an edit can be undone once, until another node has it or its author crashes" {
+  var cluster = Cluster(3, grid, sources(), 1), model = Model(3), rng = random.new(each(0..20))
+  var can_undo = [false; 3]
+  for _ in 0..200 {
+    id = rng.below(3)
+    match rng.below(12) {
+      0..=3 => {
+        change = random_edit(edit rng)
+        cluster.make(id, change)
+        model.make(id, change)
+        can_undo[id] = true
+      }
+      4..=7 => {
+        sender = rng.below(3)
+        cluster.send(sender, id)
+        model.learn(id, model.knowledge[sender])
+        if can_undo[sender] and model.has_spread(sender) { can_undo[sender] = false }
+      }
+      8..=10 => {
+        expect cluster.undo(id) == can_undo[id]
+        if can_undo[id] { model.undo(id) }
+        can_undo[id] = false
+      }
+      else => {
+        cluster.crash(id)
+        cluster.restart(id)
+        model.knows_just(id, cluster.replica_of(id).seen)
+        can_undo[id] = false
+      }
+    }
+
+    model.check(cluster.replica_of(id))
+  }
+
+  cluster.sync()
+  for id in 0..3 {
     cell_model.check_same_pieces(cluster.replica_of(id), cluster.replica_of(0))
   }
 }
