@@ -74,6 +74,10 @@ And tmp/corrected.asc then has:
 - **Reports.** Drawn cells show numbers. In a rectangle's line, a value that comes from the map reads `map`, `map+5` or `map-5`, and it keeps that form when it's picked. Where alternatives come to the same number, the oldest gives the form.
 - **Writing.** A `write` is skipped if its node is down or sees any disputed cell in the field. A value beyond 64 bits couldn't be read back, so it stops the run, as a file that can't be written does. A file is replaced whole or not at all, and may be the one that was read. A field without a map gets a header with its corner at 0,0 and a `cellsize` of 1.
 
+Two things to beware of:
+- **A script can replace any file that its user can,** since a path may be absolute or use `..`. Read someone else's script before you run it.
+- **A value that's adjusted onto the `NODATA_value` reads back as a hole** once it's written, though it isn't one in the run that wrote it.
+
 ## Scripts
 A script begins with its grid, its nodes, and one or more fields with the value or the map that their cells start from. `#` starts a comment.
 
@@ -90,6 +94,7 @@ An AREA is written `3,1 5x2`: the column and row of its top left cell, counted f
 | `ann: add FIELD AREA N` | Adjusts each cell's value. Concurrent adjustments add together. |
 | `ann: settle FIELD AREA N` | Sets just the cells that ann sees as disputed. |
 | `ann: pick FIELD AREA N` | Settles each disputed cell on the Nth of its own values, as `show` lists them. |
+| `ann: undo` | Takes back ann's latest `set`, `add`, `settle` or `pick`, in whichever field, unless it has been sent. |
 | `ann: show FIELD [AREA]` | Prints values and disputed rectangles. Up to 40x40 cells are drawn, and more are listed as rectangles. |
 | `ann: pieces FIELD [AREA]` | Prints each piece, with the edits behind its values. |
 | `ann: write FIELD FILE` | Writes the whole field as ann has it, or prints it for `-`. That isn't an edit or a node's save. |
@@ -99,6 +104,13 @@ An AREA is written `3,1 5x2`: the column and row of its top left cell, counted f
 | `split ann bob`, `heal` | Cuts these nodes off from the rest, and joins them again. |
 | `run TICKS` | Lets the nodes talk over the network. |
 | `sync` | Restarts any node that's down, heals the network, and runs without faults until all have saved every edit. |
+
+### Undo
+After `ann: undo`, it's as if the edit had never been made. Its cells have their numbers, holes and disputes back, along with whatever ann has heard from others since. Its logical time isn't used again, and a file that was written stays as it is. An undo lasts through a crash.
+
+It goes back one step, and there's no redo. A `settle` or `pick` that changed no cell still counts as that step. The line is skipped, with `ann has no edit that can be undone`, if ann has made no edit, has undone her latest, or has crashed since making it.
+
+**It's also skipped once ann has sent the cells that the edit changed,** by `send`, by `sync` or in answer to a peer during `run`. The other node would keep the edit, and the two would never agree. That holds even if the message is lost, since ann can't tell.
 
 ## How it works
 - **A cell** (src/history.stet, src/pooling.stet) keeps its latest edits, each with what the cell held for its author. Merging drops one only if the other side has seen it and moved on.

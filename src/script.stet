@@ -11,6 +11,7 @@ pub data Setup { grid: Rect, nodes: List<Text>, fields: List<Field> }
 
 pub type Command =
   | make(NodeId, Edit)
+  | undo(NodeId)
   | show(NodeId, FieldId, Rect)
   | pieces(NodeId, FieldId, Rect)
   | write(NodeId, FieldId, file: Text?)  // prints the map if there's no file
@@ -105,6 +106,8 @@ fn Line.node_command(self, node: NodeId, setup: Setup) -> Command {
     ["add", ..] => :make(node, @change(setup, amount => :add(amount)))
     ["settle", ..] => :make(node, @change(setup, value => :settle(value)))
     ["pick", ..] => :make(node, @change(setup, place => :pick(@index(place))))
+    ["undo"] => :undo(node)
+    ["undo", ..] => fail @mistake("expected nothing after undo")
     ["show", field, ..] => :show(node, @field(field, setup), @window(setup.grid))
     ["pieces", field, ..] => :pieces(node, @field(field, setup), @window(setup.grid))
     ["write", field, "-"] => :write(node, @field(field, setup), none)
@@ -114,7 +117,7 @@ fn Line.node_command(self, node: NodeId, setup: Setup) -> Command {
     ["crash"] => :crash(node)
     ["restart"] => :restart(node)
     else => fail @mistake(
-      "expected set, add, settle, pick, write, show FIELD, pieces FIELD, send NODE, crash or restart"
+      "expected set, add, settle, pick, undo, write, show FIELD, pieces FIELD, send NODE, crash or restart"
     )
   }
 }

@@ -19,6 +19,7 @@ test "each kind of line is read" {
   expect command_of("ann: pieces cover 5,1 3x2") == :pieces(0, 1, area)
   expect command_of("bob: write cover ../a.asc") == :write(1, 1, "../a.asc")
   expect command_of("bob: write height -") == :write(1, 0, none)
+  expect command_of("bob: undo # a slip") == :undo(1)
   expect command_of("bob: send ann") == :send(1, 0)
   expect command_of("faults crash=4 loss=1 delay=3 repeat=2")
     == :faults(Faults { loss: 1, repeat: 2, delay: 3 }, 4)
@@ -57,6 +58,7 @@ test "so is one in a command" {
     ),
     ("ann: set cover 0,0 1x1 1.5", "expected a 64-bit whole number, not 1.5"),
     ("ann: pick cover 0,0 1x1 0", "expected a value's place in its list, counted from 1, not 0"),
+    ("ann: undo 2", "expected nothing after undo"),
     ("ann: write cover", "expected write FIELD FILE"),
     ("faults loss=101", "expected from 0 to 100 percent, not 101"),
     ("faults fire=1", "expected loss=, repeat=, delay= or crash=, not fire=1"),

@@ -38,7 +38,7 @@ pub fn run<E>(
   outcome
 }
 
-// Returns the reason if a write is skipped.
+// Returns the reason if an undo or a write is skipped.
 fn carry_out<E>(
   edit nodes: Cluster,
   step: Step,
@@ -49,6 +49,7 @@ fn carry_out<E>(
   command = step.command
   match command {
     :make(id, change) => nodes.make(id, change)
+    :undo(id) => if not nodes.undo(id) { return "{setup.nodes[id]} has no edit that can be undone" }
     :show(id, field, window) | :pieces(id, field, window) => {
       title = title_of(id, field, setup)
       state = nodes.replica_of(id)
