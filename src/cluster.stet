@@ -31,6 +31,7 @@ pub type Cluster {
   rng: Rng,
   pub network: Network<Message> = Network(),
   pub crash_chance: Percent = 0,  // for each node in each tick
+  pub allows_undo: Bool = true,
   pub readonly crash_count: Size = 0,
 }
   // Whatever happens to a node, it never forgets an edit that it has saved.
@@ -55,6 +56,7 @@ pub fn Cluster.make(edit self, id: NodeId, change: Edit) {
   }
 
   @running(id).make(change)
+  if not @allows_undo { @running(id).give_up_undo() }
 }
 
 // Returns false if the node has no edit that can be undone.

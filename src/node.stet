@@ -147,6 +147,12 @@ pub fn Node.undo(edit self) -> Bool {
   true
 }
 
+pub fn Node.give_up_undo(edit self) {
+  claim @way_back is none and @replica == old @replica and @storage.saved == old @storage.saved
+
+  @way_back = none
+}
+
 // Does a tick's chores, and returns the peer to ask for news. Each peer gets its turn.
 pub fn Node.tick(edit self, now: Size, node_count: Size) -> NodeId? {
   claim @replica == old @replica

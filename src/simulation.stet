@@ -21,6 +21,10 @@ pub fn run<E>(
 ) -> Outcome {
   setup = plan.setup
   var nodes = Cluster(setup.nodes.size, setup.grid, sources, seed), outcome = Outcome.complete
+
+  // To stay ready for an undo, a node merges patches twice in its latest edit's area.
+  nodes.allows_undo = plan.steps.any(step => step.command is :undo(_))
+
   for step in plan.steps {
     // A script can't know when a node will crash by chance, or what it will have heard, so these
     // aren't its mistakes.

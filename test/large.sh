@@ -40,6 +40,15 @@ BEGIN {
 grep -q disputed expected
 grep '^  ' out | diff expected -
 
+# Slips that are undone change none of that. A small one follows every third edit, and the last
+# flattens the whole map, and is undone only after ann has heard all that the others did.
+awk '/^faults/ { print "ann: set height 0,0 43200x21600 0\nbob: send ann\ncy: send ann\nann: undo" }
+{ print }
+/^cy: set/ { print "bob: set height", $4, $5, "0\nbob: undo" }' earth.txt > slips.txt
+
+"$PROGRAM" run slips.txt > out
+grep '^  ' out | diff expected -
+
 # The largest grid, with the largest numbers.
 max=9223372036854775807
 "$PROGRAM" run - > out <<END
