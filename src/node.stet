@@ -92,6 +92,7 @@ fn Storage.save(edit self, state: Replica, take unsaved: List<Record>?) {
 pub fn Node.start(take storage: Storage) -> Node {
   // A node restarts exactly as it was when it last saved.
   claim result.replica == old storage.saved and result.storage.saved == old storage.saved
+  claim result.way_back is none
 
   var restored = storage.checkpoint
   for at, record in storage.journal {

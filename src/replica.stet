@@ -149,10 +149,10 @@ fn settle_on_map(
 
   part = field.cropped(change.area) else return []
   disputes = source.disputes(start.regions(part, change.area))
-  field.overlay(disputes, (before, forms) => before.settled(stamp, change.action, forms))
+  if disputes.all(region => change.action.choice(region.value) is none) { return [] }
 
-  changes_a_cell = disputes.any(region => change.action.choice(region.value) is not none)
-  if changes_a_cell { part.pieces } else { [] }
+  field.overlay(disputes, (before, forms) => before.settled(stamp, change.action, forms))
+  part.pieces
 }
 
 // The edit's stamp still counts as seen, so it's never used again.
