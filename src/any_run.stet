@@ -1,15 +1,17 @@
-// Proves what holds of any cell after any run of real nodes. They can edit, save and crash in any
-// order, and get any patch that a node could ever have sent, any number of times. The program
+// Proves what holds of any cell after any run of real nodes. They can edit, undo, save and crash in
+// any order, and get any patch that a node has ever sent, any number of times. The program
 // doesn't use this module. Its claims fail if a change to the nodes' rules breaks them.
 import ./edit_log { Effect, Event, is_causal, tracks }
 import ./form { Form, Ground }
 import ./history { Action, Head, History }
+import ./log_undo { is_not_built_on, without }
 import ./log_values { added_after, explains, explains_every_head, has_no_clash, stands }
 import ./node { Node, Storage }
 import ./pooling { Adjustment }
 import ./rect { Cell, Rect }
-import ./replica { Edit, FieldId, Replica }
+import ./replica { Edit, FieldId, Replica, Undo }
 import ./source { Source }
+import ./tiling { coverage, holds }
 import ./version { NodeId, Seen, Stamp }
 
 // The cell that's tracked alone.
@@ -27,6 +29,26 @@ spec fn Place.is_tracked(self, log: [Event], state: Replica) -> Bool {
   }
 }
 
+// How many of an undo's pieces have the cell.
+spec fn Place.count_in(self, way_back: Undo?) -> Int {
+  if way_back is some(undo) and undo.field == @field { coverage(undo.pieces, @cell) } else { 0 }
+}
+
+spec fn Place.goes_back_to(self, way_back: Undo?, cell: History) -> Bool {
+  way_back is some(undo) and undo.field == @field and holds(undo.pieces, @cell, cell)
+}
+
+fn Place.history_in(self, way_back: Undo?) -> History? {
+  claim (result is none) == (@count_in(way_back) == 0)
+  claim every cell: History {
+    if @count_in(way_back) <= 1 { @goes_back_to(way_back, cell) == (result == cell) }
+  }
+
+  undo = try way_back
+  if undo.field != @field { return none }
+  undo.pieces[try undo.pieces.find_where(piece => piece.area.has(@cell))].value
+}
+
 spec fn authors_have_saved(nodes: [Node], seen: Seen) -> Bool {
   every stamp: Stamp {
     if seen.has(stamp) and stamp.node < nodes.size {
@@ -35,8 +57,15 @@ spec fn authors_have_saved(nodes: [Node], seen: Seen) -> Bool {
   }
 }
 
-// `states` has every state that any node has been in, and `log` every edit of the cell.
-pub type Run { place: Place, nodes: List<Node>, states: List<Replica>, log: List<Event> }
+// `states` has every state that any node has been in, `sent` those in which it sent a patch, and
+// `log` every edit of the cell. An undo strikes out its edit, and the states that had it.
+pub type Run {
+  place: Place,
+  nodes: List<Node>,
+  states: List<Replica>,
+  sent: List<Replica> = [],
+  log: List<Event>,
+}
   claim is_causal(@log) and @log.all_distinct(event => event.head.stamp)
   claim explains_every_head(@log)
   // Every node holds just the latest of the edits that it has seen.
@@ -52,6 +81,33 @@ pub type Run { place: Place, nodes: List<Node>, states: List<Replica>, log: List
   claim every id, each in @nodes { each.replica.node == id and each.storage.saved.node == id }
   claim every state in @states { authors_have_saved(@nodes, state.seen) }
   claim every event in @log { authors_have_saved(@nodes, event.seen) }
+  claim every state in @sent { @states.has(state) }
+  // While an edit of the cell can be undone, no other node or patch has it, and no edit builds on
+  // it.
+  claim every id, each in @nodes {
+    if @place.count_in(each.way_back) > 0 {
+      @place.count_in(each.way_back) == 1
+        and is_not_built_on(@log, each.replica.last_stamp())
+        and (every state in @sent { not state.seen.has(each.replica.last_stamp()) })
+        and every state in @states {
+          state.node == id or not state.seen.has(each.replica.last_stamp())
+        }
+    }
+  }
+  // An undo would leave the cell with the latest of all the other edits that its node has seen.
+  claim every each in @nodes {
+    every cell: History {
+      if @place.goes_back_to(each.way_back, cell) {
+        tracks(without(@log, each.replica.last_stamp()), each.replica.seen, cell)
+      }
+    }
+  }
+  // It only leaves the cell alone if its edit did.
+  claim every each in @nodes {
+    if each.way_back is not none and @place.count_in(each.way_back) == 0 {
+      every event in @log { event.head.stamp != each.replica.last_stamp() }
+    }
+  }
 
 // Says whether a node has been in this state, and had this history of the cell.
 pub spec fn Run.has_had(self, state: Replica, cell: History) -> Bool {
@@ -129,9 +185,15 @@ pub fn Run.tick(edit self, id: NodeId, now: Size) { _ = @nodes[id].tick(now, @no
 
 pub fn Run.crash_and_restart(edit self, id: NodeId) { @nodes[id] = Node.start(@nodes[id].crash()) }
 
-// Delivers the answer that a node in one of the states so far would give to any question.
-pub fn Run.deliver(edit self, id: NodeId, state_index: Size, question: Seen) {
-  sender = @states[state_index]
+pub fn Run.answer(edit self, id: NodeId, question: Seen) {
+  if @nodes[id].receive(:ask(question)) is not none { @sent.push(@nodes[id].replica) }
+}
+
+// Delivers an answer that was sent, or the one that its sender would have given to any question.
+pub fn Run.deliver(edit self, id: NodeId, sent_index: Size, question: Seen) {
+  sender = @sent[sent_index]
+  way_back = @nodes[id].way_back
+  spec stamp = @nodes[id].replica.last_stamp()
   we_saw = @nodes[id].replica.seen
   ours = @place.history_at(@nodes[id].replica)
   theirs = @place.history_at(sender)
@@ -152,6 +214,42 @@ pub fn Run.deliver(edit self, id: NodeId, state_index: Size, question: Seen) {
   }
 
   prove tracks(@log, state.seen, now)
+  prove state.seen.has(stamp) and state.seen.has(state.last_stamp())
+  prove state.last_stamp() == stamp
+  prove @place.count_in(@nodes[id].way_back) == @place.count_in(way_back)
+  if @place.history_in(way_back) is some(restored) {
+    both = if theirs.is_news_to(question) {
+      history.merged(restored, we_saw, theirs, sender.seen)
+    } else {
+      copy restored
+    }
+
+    spec rest = without(@log, stamp)
+    proof log_undo.stays_causal(@log, stamp)
+    prove not sender.seen.has(stamp)
+    proof log_undo.still_tracks(@log, stamp, sender.seen, theirs)
+    prove tracks(rest, we_saw, restored)
+    if theirs.is_news_to(question) {
+      proof edit_log.merging_keeps_track(rest, restored, we_saw, theirs, sender.seen, state.seen)
+    } else {
+      proof edit_log.no_news_is_nothing_new(rest, we_saw, theirs, sender.seen)
+      proof edit_log.other_cells_change_nothing(rest, we_saw, state.seen, restored)
+    }
+
+    prove tracks(rest, state.seen, both)
+    prove @place.goes_back_to(@nodes[id].way_back, both)
+    _ = @place.history_in(@nodes[id].way_back)
+    prove every cell: History {
+      if @place.goes_back_to(@nodes[id].way_back, cell) { cell == both }
+    }
+  }
+
+  prove every cell: History {
+    if @place.goes_back_to(@nodes[id].way_back, cell) {
+      tracks(without(@log, stamp), state.seen, cell)
+    }
+  }
+
   @states.push(state)
 }
 
@@ -175,6 +273,28 @@ fn hear(edit receiver: Node, sender: Replica, question: Seen) {
       receiver.replica.has(
         field,
         cell,
+        if theirs.is_news_to(question) {
+          history.merged(ours, before.seen, theirs, sender.seen)
+        } else {
+          ours
+        },
+      )
+    }
+  }
+
+  // What an undo would restore merges in the same way.
+  claim (receiver.way_back is none) == (old receiver.way_back is none)
+  claim accepted or receiver.way_back == old receiver.way_back
+  claim every place: Place {
+    place.count_in(receiver.way_back) == place.count_in(old receiver.way_back)
+  }
+
+  claim every place: Place, ours: History, theirs: History {
+    if accepted
+        and place.goes_back_to(old receiver.way_back, ours)
+        and sender.has(place.field, place.cell, theirs) {
+      place.goes_back_to(
+        receiver.way_back,
         if theirs.is_news_to(question) {
           history.merged(ours, before.seen, theirs, sender.seen)
         } else {
@@ -219,6 +339,17 @@ pub fn Run.make(edit self, id: NodeId, change: Edit) {
   is_touched = change.field == @place.field and change.area.has(@place.cell)
   expected = if is_touched { before.after(stamp, change.action, ground) } else { copy before }
   prove edited == expected
+  prove @nodes[id].way_back is some(undo)
+    and state.would_have(undo, @place.field, @place.cell, before)
+  prove @place.count_in(@nodes[id].way_back) <= 1
+  _ = @place.history_in(@nodes[id].way_back)
+  prove every cell: History {
+    if @place.goes_back_to(@nodes[id].way_back, cell) { cell == before }
+  }
+
+  prove every event in @log { event.head.stamp != stamp }
+  prove without(@log, stamp) == @log
+  proof edit_log.other_cells_change_nothing(@log, author_saw, state.seen, before)
   if is_touched and effect_of(change.action, before.forms(ground)) is some(effect) {
     next = Event { head: edited.heads[0], seen: state.seen, effect }
     prove edit_log.comes_next(@log, author_saw, next)
@@ -253,7 +384,58 @@ fn record(edit log: List<Event>, next: Event, author_saw: Seen, edited: History)
     if tracks(old log, seen, cell) and not next.is_in(seen) { tracks(log, seen, cell) }
   }
 
+  claim every stamp: Stamp, seen: Seen, cell: History {
+    if tracks(without(old log, stamp), seen, cell)
+        and (stamp == next.head.stamp or not next.is_in(seen)) {
+      tracks(without(log, stamp), seen, cell)
+    }
+  } by {
+    log_undo.unseen_edit_changes_nothing(old log, stamp, seen, cell, next)
+  }
+
   // The edit is its author's only head, and nothing changes for those who haven't seen it.
   proof edit_log.editing_keeps_track(log, author_saw, next, edited)
   log.push(next)
+}
+
+// The edit is gone from the log, so all that's proved of a run holds as if it had never been made.
+pub fn Run.undo(edit self, id: NodeId) -> Bool {
+  require id < @nodes.size
+  claim @log
+    == if result { without(old @log, (old @nodes[id].replica).last_stamp()) } else { old @log }
+
+  stamp = Stamp { time: @nodes[id].replica.seen.time_of(id), node: id }
+  edited = @place.history_at(@nodes[id].replica)
+  restored = @place.history_in(@nodes[id].way_back)
+  if not @nodes[id].undo() { return false }
+
+  state = @nodes[id].replica
+  now = @place.history_at(state)
+  prove now == (restored else edited)
+  if restored is not none {
+    prove tracks(without(@log, stamp), state.seen, now)
+    proof log_undo.stays_causal(@log, stamp)
+    proof log_undo.still_explains_every_head(@log, stamp)
+    @log = @log.filter(event => event.head.stamp != stamp)
+    @states.retain(other => not other.seen.has(stamp))
+    prove every other in @states { @place.is_tracked(@log, other) }
+  }
+
+  prove tracks(@log, state.seen, now)
+  @states.push(state)
+  true
+}
+
+// Any edit can be undone at once, and any cell then has the history that it had before.
+pub fn make_and_undo(edit author: Node, change: Edit, place: Place) -> Bool {
+  claim result
+  claim every before: History {
+    if (old author.replica).has(place.field, place.cell, before) {
+      author.replica.has(place.field, place.cell, before)
+    }
+  }
+
+  author.make(change)
+  _ = place.history_at(author.replica)  // This shows the prover that the cell has one.
+  author.undo()
 }
