@@ -216,7 +216,8 @@ pub fn Run.deliver(edit self, id: NodeId, sent_index: Size, question: Seen) {
   prove tracks(@log, state.seen, now)
   prove state.seen.has(stamp) and state.seen.has(state.last_stamp())
   prove state.last_stamp() == stamp
-  prove @place.count_in(@nodes[id].way_back) == @place.count_in(way_back)
+
+  // The same holds of what an undo would restore, in a log without the edit.
   if @place.history_in(way_back) is some(restored) {
     both = if theirs.is_news_to(question) {
       history.merged(restored, we_saw, theirs, sender.seen)
@@ -226,19 +227,15 @@ pub fn Run.deliver(edit self, id: NodeId, sent_index: Size, question: Seen) {
 
     spec rest = without(@log, stamp)
     proof log_undo.stays_causal(@log, stamp)
-    prove not sender.seen.has(stamp)
-    proof log_undo.still_tracks(@log, stamp, sender.seen, theirs)
-    prove tracks(rest, we_saw, restored)
     if theirs.is_news_to(question) {
       proof edit_log.merging_keeps_track(rest, restored, we_saw, theirs, sender.seen, state.seen)
     } else {
-      proof edit_log.no_news_is_nothing_new(rest, we_saw, theirs, sender.seen)
       proof edit_log.other_cells_change_nothing(rest, we_saw, state.seen, restored)
     }
 
     prove tracks(rest, state.seen, both)
     prove @place.goes_back_to(@nodes[id].way_back, both)
-    _ = @place.history_in(@nodes[id].way_back)
+    _ = @place.history_in(@nodes[id].way_back)  // This shows that there's only one.
     prove every cell: History {
       if @place.goes_back_to(@nodes[id].way_back, cell) { cell == both }
     }
@@ -342,7 +339,6 @@ pub fn Run.make(edit self, id: NodeId, change: Edit) {
   prove @nodes[id].way_back is some(undo)
     and state.would_have(undo, @place.field, @place.cell, before)
   prove @place.count_in(@nodes[id].way_back) <= 1
-  _ = @place.history_in(@nodes[id].way_back)
   prove every cell: History {
     if @place.goes_back_to(@nodes[id].way_back, cell) { cell == before }
   }
