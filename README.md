@@ -117,11 +117,14 @@ It goes back one step, and there's no redo. A `settle` or `pick` that changed no
 - **A field** (src/tiling.stet) is cut along each edit's edges, and neighbors with equal histories are rejoined.
 - **A map** (src/raster.stet, src/source.stet, src/export.stet) is shared by all the nodes, and never changes. A piece says only `map+5` (src/form.stet), and each cell's number is looked up to show, settle or write it.
 - **A node** (src/replica.stet, src/node.stet) sends its version vector to one peer in each tick, and gets back a patch of the pieces that are news to it. It saves an edit before anyone can hear of it, and refuses a patch that builds on something it lost in a crash.
+- **An undo** (src/replica.stet, src/node.stet) lays back the pieces that the edit replaced. Until then the node merges each patch into those too, so they're always what it would have without the edit.
 - **The simulation** is in src/network.stet and src/cluster.stet. A node's storage is simulated too, and a save is all or nothing. Only `write` writes a file.
 
 Cost follows the pieces and not the cells. On a 43200x21600 grid with three nodes, 10,000 random edits of up to 500x500 took about 5 seconds and 35 MB. A piece lists every adjustment since it was last replaced, so deep overlaps cost more: 1,000 adjustments of up to 10000x10000, with no replacement and one in each tick, took 27 seconds and 0.7 GB, and 2,000 took 4 minutes and 5 GB. Each edit also looks through all of its field's pieces, so 100,000 small edits, with no ticks between them, took 30 seconds. Every node has its own pieces in memory, and there's no limit on the number of nodes or edits but that.
 
 A rough 4320x2160 terrain map, with three nodes and 1,000 edits of 100 to 200 cells a side, was read, synced, settled and written in under a second and 110 MB. Settling has to cut around each cell where the clashing values happen to agree, so it costs more on a map with few different numbers. The same job took 2.5 seconds and 0.3 GB on 16 scattered kinds of land cover, and about 20 seconds and 1.6 GB on a checkerboard where every other cell agreed.
+
+An undo costs about as much as its edit. After 15,000 edits on a 43200x21600 grid, flattening all of it and undoing that took under half a second.
 
 ## What's proved
 These hold for all inputs, of calls that return.
@@ -141,12 +144,17 @@ These hold for all inputs, of calls that return.
 **Writing**
 - A field with a disputed cell is refused. Otherwise, the rectangles that the file is written from cover the grid exactly once, and give each cell the writer's value. Turning them into text is only tested.
 
+**Undo**
+- A node can undo any edit at once, and each cell then has the history that it had, and so the same values and disputes.
+- An undo that's skipped changes nothing. There's nothing to undo straight after an undo or a restart.
+
 **Crashes**
-- A node saves at each of its own edits and at every fourth tick, and restarts exactly as it last saved. No tick, crash, restart or `sync` makes it forget an edit that it has saved.
+- A node saves at each of its own edits and undos and at every fourth tick, and restarts exactly as it last saved. No tick, crash, restart or `sync` makes it forget an edit that it has saved.
 - Old patches don't pile up. A node keeps at most 64 saved ones and 64 unsaved ones, and neither set has more pieces than the fields that it leads to. That limits pieces, and not bytes.
 
-**Whole runs.** These hold of every cell, for any number of nodes that edit, save and crash in any order, while patches are lost, repeated, reordered or given to the wrong node.
-- No stamp is used for two edits, and nobody hears of an edit that its author could lose.
+**Whole runs.** These hold of every cell, for any number of nodes that edit, undo, save and crash in any order, while patches are lost, repeated, reordered or given to the wrong node.
+- No stamp is used for two edits, even if one was undone, and nobody hears of an edit that its author could lose.
+- While an edit of the cell can be undone, no other node or patch has it. Once it's undone, the rules below hold as if it had never been made, whatever its author heard in between.
 - Nodes that have seen the same edits have the same history of the cell, and so the same values and disputes.
 - Once a node has seen a replacement, it's among the values until the node sees another that knew of it. Each adjustment that knew of it, and that the node has seen, is added to it once, unless it's a hole, and no other is. A field's first value counts as a replacement.
 - That's the only value if every other edit that the node has seen was known to the replacement's author, or is an adjustment that knew of it.
@@ -157,6 +165,8 @@ The whole-run proofs are in src/any_run.stet, which drives the real nodes and is
 ## What's only tested
 - Exactly which other values a disputed cell has after a whole run, where they rest on a replacement that has itself been replaced. Every cell's values are compared with a model that keeps a full log for each cell, while messages are lost, repeated and reordered, and nodes crash.
 - That nodes which agree on every cell also cut the field into the same rectangles, and that no two pieces which could join are left apart.
+- That an undo leaves the field cut into the same rectangles as before the edit.
+- That an undo is skipped only for the reasons given above. Runs with undos are compared with the same model, which deletes the edit from its logs.
 - That a map which is untouched, or adjusted all over, is one piece.
 - Reading maps, and finding a cell's number in one.
 - That a field is written whenever it has no dispute and fits in 64 bits, that the file reads back as the writer's values, and that it's replaced whole or not at all.

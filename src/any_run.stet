@@ -400,6 +400,9 @@ pub fn Run.undo(edit self, id: NodeId) -> Bool {
   claim @log
     == if result { without(old @log, (old @nodes[id].replica).last_stamp()) } else { old @log }
 
+  // Its stamp stays seen, so no later edit gets it.
+  claim @nodes[id].replica.seen == old @nodes[id].replica.seen
+
   stamp = Stamp { time: @nodes[id].replica.seen.time_of(id), node: id }
   edited = @place.history_at(@nodes[id].replica)
   restored = @place.history_in(@nodes[id].way_back)
