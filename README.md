@@ -127,40 +127,42 @@ A rough 4320x2160 terrain map, with three nodes and 1,000 edits of 100 to 200 ce
 An undo costs about as much as its edit. After 15,000 edits on a 43200x21600 grid, flattening all of it and undoing that took under half a second.
 
 ## What's proved
-These hold for all inputs, of calls that return.
+These rules of the nodes hold for all inputs, unless the program panics or never ends. That a script's lines and the simulator drive the nodes correctly is only tested.
+
+An *adjustment* is an `add`. A *replacement* is a field's first value, a `set`, or a `settle` or `pick` that changed the cell. An *alternative* is a replacement with the adjustments made on top of it. An edit *knew of* another if its author had seen that one, and a cell's *history* is its latest edits, which no other knew of.
 
 **Pieces and patches**
 - A field's pieces always cover its grid exactly once, and nothing outside it.
-- An edit gives each cell of its area the history that the one-cell rule gives for that cell's own first number, and changes no other cell. A patch that's merged does the same for its cells, and one that's refused changes nothing.
+- An edit changes each cell of its area as it would change that cell alone, and changes no other cell. A patch that's merged does the same for its cells, and one that's refused changes nothing.
 - A patch holds just the cells with a latest edit that the peer hasn't seen, each of them once. After merging it, a node has seen just what it or the sender had, so a repeat changes nothing.
 - The rectangles that reports are written from cover their window exactly once, and give each cell its own values.
 
 **One cell**
 - A cell has an alternative for each replacement that its latest edits rest on, with the adjustments that they made to it. Its values are what those come to, oldest first and without repeats. It's disputed just when two of them differ.
 - An adjustment moves each of a cell's values by its amount, except that one which rests on a hole stays. Two concurrent adjustments of the same history move them by their sum.
-- Settling leaves each disputed cell of its area with just the chosen value, unless `pick` names one that the cell lacks, and changes no other cell. So the rest of a disputed area stays disputed. A picked value keeps its form.
+- Settling leaves each disputed cell of its area with just the chosen value, unless `pick` names one that the cell lacks, and changes no other cell. So the rest of a disputed area stays disputed. A picked value keeps its form, such as `map+5`.
 - Merging keeps a latest edit unless the other node has seen it and moved on, drops it if so, and makes none up. Two nodes that merge each other's cell get the same history, and a node that still has a dispute can't bring it back, except by an edit that clashes with the settling.
 
 **Writing**
-- A field with a disputed cell is refused. Otherwise, the rectangles that the file is written from cover the grid exactly once, and give each cell the writer's value. Turning them into text is only tested.
+- A field with a disputed cell is refused. The rectangles that a file is written from cover the grid exactly once, and give each cell the writer's value. Turning them into text is only tested.
 
 **Undo**
-- A node can undo any edit at once, and each cell then has the history that it had, and so the same values and disputes.
-- An undo that's skipped changes nothing. There's nothing to undo straight after an undo or a restart.
+- An edit followed at once by its undo leaves each cell with the history that it had, and so the same values and disputes. That a script's `undo` isn't skipped then is only tested.
+- An undo that's skipped changes nothing. There's nothing to undo straight after an undo, or a restart from a crash.
 
 **Crashes**
-- A node saves at each of its own edits and undos and at every fourth tick, and restarts exactly as it last saved. No tick, crash, restart or `sync` makes it forget an edit that it has saved.
-- Old patches don't pile up. A node keeps at most 64 saved ones and 64 unsaved ones, and neither set has more pieces than the fields that it leads to. That limits pieces, and not bytes.
+- A node saves at each of its own edits and undos and at every fourth tick, and restarts exactly as it last saved. No tick, crash, restart or `sync` makes it forget an edit that it has saved. A crash does lose what it has heard since, and below that no longer counts as seen.
+- Old patches don't pile up. A node keeps at most 64 saved ones and 64 unsaved ones, and neither set has more pieces than the fields that it leads to. That limits pieces, and not bytes, and leaves out the pieces that it keeps for an undo.
 
 **Whole runs.** These hold of every cell, for any number of nodes that edit, undo, save and crash in any order, while patches are lost, repeated, reordered or given to the wrong node.
-- No stamp is used for two edits, even if one was undone, and nobody hears of an edit that its author could lose.
-- While an edit of the cell can be undone, no other node or patch has it. Once it's undone, the rules below hold as if it had never been made, whatever its author heard in between.
+- No name such as `ann@2` is used for two edits, even if one was undone, and nobody hears of an edit that its author could lose.
+- While an edit of the cell can be undone, no other node or patch has it. Once it's undone, the rules below hold as if it had never been made, whatever its author heard in between. But its logical time still counts, so it can change the order of a later dispute's values, and with it what `pick` chooses.
 - Nodes that have seen the same edits have the same history of the cell, and so the same values and disputes.
-- Once a node has seen a replacement, it's among the values until the node sees another that knew of it. Each adjustment that knew of it, and that the node has seen, is added to it once, unless it's a hole, and no other is. A field's first value counts as a replacement.
+- Once a node has seen a replacement, it's among the values until the node sees another that knew of it. Each adjustment that knew of it, and that the node has seen, is added to it once, unless it's a hole, and no other is.
 - That's the only value if every other edit that the node has seen was known to the replacement's author, or is an adjustment that knew of it.
 - Once a node has seen an adjustment, it's part of an alternative until the node sees a replacement that knew of it. No alternative has it twice.
 
-The whole-run proofs are in src/any_run.stet, which drives the real nodes and isn't part of the built program. They count `settle` and `pick` as replacements where their author saw a dispute. They stop short of the simulator: that it only takes such steps is tested.
+The whole-run proofs are in src/any_run.stet, which drives the real nodes and isn't part of the built program.
 
 ## What's only tested
 - Exactly which other values a disputed cell has after a whole run, where they rest on a replacement that has itself been replaced. Every cell's values are compared with a model that keeps a full log for each cell, while messages are lost, repeated and reordered, and nodes crash.
