@@ -38,3 +38,32 @@ README.md or NOTES.md allows each of these, but they could hurt a user.
 - **A map that's cut short inside its last number is read as whole.** A last row of `10 12`, with no newline, is accepted, though it may have been `10 1234`.
 - **A header with `NODATA -9999`, and not `NODATA_value`, has no holes.** An adjustment moves its sea to -9998 without warning.
 - **Hundreds of clashing nodes are costly.** On a 100x100 grid where each node makes one overlapping `set`, `sync` took 0.3 seconds for 100 nodes and 6 for 200. I stopped 500 at 100 seconds and 5 GB.
+
+## 2027-01-08, second review, at 25d5c18
+One more bug, of speed. I found no wrong value or dispute. The code hasn't changed since the review above, so its two bugs are still open.
+
+### What I tried
+- 10,000 random scripts on the simulated network, against a model of my own that keeps a full log for each cell. They had up to six nodes, maps with holes and ties, every kind of edit, 45,000 undos, splits, crashes, and messages that were lost, repeated or up to 40 ticks late. Every value and dispute matched, and `sync` brought every edit to every node. The model took from the program which edits a node had heard of, and which lines were skipped.
+- A `write` that's killed by a signal, that meets a full disk or a limit on size, or that runs beside another of the same file. Maps read through a link or a pipe, and names such as `./-`, `link/../x`, one with a NUL and one of 255 bytes.
+- `random` at the limits of its options, and with up to 40 nodes or 20,000 edits.
+- Slopes, discs and coasts drawn in columns, very wide and very tall maps, 5,000 fields, long delays, and thousands of edits of one area.
+
+### Bugs
+**1. After a long slope is drawn a column at a time, one `show`, `write` or `set` takes minutes.** This script floods a triangle, with one node and no overlaps, disputes or crashes:
+
+    awk 'BEGIN {
+      print "grid 10800x5400\nnodes ann\nfield h 100"
+      for (x = 0; x < 10800; x++) print "ann: set h " x ",0 1x" 5400 - int(x / 2), 0
+      print "ann: show h"
+    }' | tmp/main run -
+
+That took 249 seconds, of which the edits took 0.1. It should take under a second, since the same edits in reverse order print the same bytes in 0.2. With `ann: write h -` in place of the `show`, it's 246 seconds against 1.
+
+The reverse order isn't safe either. There `ann: set h 0,0 10800x5400 1` in place of the `show` took 360 seconds, against 0.4 in the order above. On a 4320x2160 grid the `show` takes 12 seconds, so the time grows about as the cube of the width. Discs and ragged coasts of 10,800 columns took at most 2.2 seconds.
+
+### For the owner to decide
+- **Edits can be missing from a written map, with exit code 0.** An edit at a node that has crashed by chance is skipped, and never tried again. The lines `faults crash=100`, `run 1`, `ann: set h 0,0 1x1 5`, `sync` and `ann: write h -` write the map without the 5. Only the `skipped line` says so.
+- **Two people who settle a dispute the same way can lose an adjustment.** Where both see `50 or 60`, ann and bob each pick 1 and add 5. After `sync` the cell is 55 and isn't disputed, though the spec says that concurrent adjustments add together. The owner allowed this for equal replacements, and `pick` makes those likely.
+- **A replacement that its own author has replaced stays in a dispute, and such values pile up.** Repeat `ann: add h 0,0 5x5 1`, `bob: set h 0,0 5x5 1` and `run 1` ten times on a field of 100, and `sync`. The cells are `110 or 8 or 7 or 6 or 5 or 4 or 3 or 2 or 1`. With a third node that adjusts too, 2,000 rounds took 92 seconds and 2.4 GB. README.md gives the cost of deep overlaps only where there's no replacement.
+- **A `write` replaces a source map that has changed since it was read.** Two runs at once each corrected a different cell of one file, and wrote it back. Both exited with 0, and one correction was lost.
+- **Printing to a full disk exits with 101,** which is Stet's code for lost output, and isn't in README.md. `ann: show h` with `> /dev/full` does that, and a later `write` still replaces its file. `ann: write h -` exits with 2 there.
