@@ -1,10 +1,7 @@
 # Notes
 
 ## Open questions
-The spec and its tickets leave these open. Each has the answer that the program gives today.
-
-- **Can an edit be undone once it has been sent?** No, that `undo` is skipped, though the ticket names no such exception. Another node would keep the edit, and may have built on it, so taking it back would break rule 5. A node can't tell what becomes of a patch, so an edit counts as sent even if the patch was lost, or its receiver crashed. Hearing from others doesn't stop an undo, and nor does sending a `settle` or `pick` that changed no cell.
-- **Do other nodes still hear of an undone edit's logical time?** Yes, as they do of a `settle` that changed no cell. Until then the nodes aren't in step, and afterward their edits come later than it.
+None.
 
 ## Rules that must always hold
 1. Every cell of a field lies in exactly one piece, and no piece leaves the grid.
@@ -31,6 +28,8 @@ The spec and its tickets leave these open. Each has the answer that the program 
 - `pick` leaves a cell disputed if it has fewer values than the number that was picked.
 - Adjusting by 0, or setting a cell to the value that it has, is still an edit and can clash.
 - A line that edits, undoes, prints or sends at a node that's down is skipped. The output says so, and the exit code is still 0, unless the line is a `write`.
+- An edit that has been sent can't be undone, even if the patch was lost or its receiver crashed. Hearing from others doesn't stop an undo, and nor does sending a `settle` or `pick` that changed no cell.
+- Other nodes still hear of an undone edit's logical time, as they do of a `settle` that changed no cell. Until then the nodes aren't in step, and afterward their edits come later than it.
 - A node saves at each of its own edits and undos, at every fourth tick and at the end of `sync`. A crash loses what it has heard since, even by `send`, until it hears that again.
 - A node that crashes by chance restarts after 1 to 5 ticks. One that a script crashes stays down until `restart` or `sync`.
 - `restart` does nothing to a node that's up.
