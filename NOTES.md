@@ -15,6 +15,7 @@ None.
 9. A file is replaced whole or not at all.
 10. An edit followed at once by its undo leaves every value, dispute and piece as it was.
 11. An undo that's skipped changes nothing.
+12. A map is written only if every edit and undo before it in the script was carried out.
 
 ## Other rules
 - A disputed cell has the value that rests on the oldest replacement. So where a replacement clashes with an adjustment, the adjusted value stands and the replacement is the alternative.
@@ -28,6 +29,7 @@ None.
 - `pick` leaves a cell disputed if it has fewer values than the number that was picked.
 - Adjusting by 0, or setting a cell to the value that it has, is still an edit and can clash.
 - A line that edits, undoes, prints or sends at a node that's down is skipped. The output says so, and the exit code is still 0, unless the line is a `write`.
+- After a skipped edit or undo, a `write` with a value beyond 64 bits is skipped like any other, and doesn't stop the run.
 - An edit that has been sent can't be undone, even if the patch was lost or its receiver crashed. Hearing from others doesn't stop an undo, and nor does sending a `settle` or `pick` that changed no cell.
 - Other nodes still hear of an undone edit's logical time, as they do of a `settle` that changed no cell. Until then the nodes aren't in step, and afterward their edits come later than it.
 - A node saves at each of its own edits and undos, at every fourth tick and at the end of `sync`. A crash loses what it has heard since, even by `send`, until it hears that again.

@@ -73,6 +73,7 @@ And tmp/corrected.asc then has:
 - **Holes.** Adjustments don't move a cell that has the `NODATA_value` in the map, or was replaced by that number, though they can still clash there. Any other replacement fills the hole.
 - **Reports.** Drawn cells show numbers. In a rectangle's line, a value that comes from the map reads `map`, `map+5` or `map-5`, and it keeps that form when it's picked. Where alternatives come to the same number, the oldest gives the form.
 - **Writing.** A `write` is skipped if its node is down or sees any disputed cell in the field. A value beyond 64 bits couldn't be read back, so it stops the run, as a file that can't be written does. A file is replaced whole or not at all, and may be the one that was read. A field without a map gets a header with its corner at 0,0 and a `cellsize` of 1.
+- **After a skipped edit.** Once a `set`, `add`, `settle`, `pick` or `undo` has been skipped, at any node and in any field, every later `write` is skipped too, even to `-`. It names the first such line, as in `skipped line 7: line 6 was skipped, so the map may be wrong`, unless its node is down or sees a dispute, which it then says instead. No other skipped line stops a `write`, and nor does a `settle` or `pick` that changed no cell.
 
 Two things to beware of:
 - **A script can replace any file that its user can,** since a path may be absolute or use `..`. Read someone else's script before you run it.
@@ -145,6 +146,7 @@ An *adjustment* is an `add`. A *replacement* is a field's first value, a `set`, 
 
 **Writing**
 - A field with a disputed cell is refused. The rectangles that a file is written from cover the grid exactly once, and give each cell the writer's value. Turning them into text is only tested.
+- No map is written or printed once an edit or undo has found its node down, or an undo has found nothing to take back. This holds of the whole program, which changes files in no other way.
 
 **Undo**
 - An edit followed at once by its undo leaves each cell with the history that it had, and so the same values and disputes. That a script's `undo` isn't skipped then is only tested.
@@ -171,7 +173,7 @@ The whole-run proofs are in src/any_run.stet, which drives the real nodes and is
 - That an undo is skipped only for the reasons given above. Runs with undos are compared with the same model, which deletes the edit from its logs.
 - That a map which is untouched, or adjusted all over, is one piece.
 - Reading maps, and finding a cell's number in one.
-- That a field is written whenever it has no dispute and fits in 64 bits, that the file reads back as the writer's values, and that it's replaced whole or not at all.
+- That a field is written whenever it has no dispute, fits in 64 bits and follows no skipped edit or undo, that the file reads back as the writer's values, and that it's replaced whole or not at all.
 - That every edit reaches every node in the end, and that rejoining and `sync` come to an end.
 - Reading scripts, the simulated network, when nodes crash and restart, the counts of messages, and the text of reports, including which cells they mark as disputed.
 

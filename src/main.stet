@@ -2,16 +2,13 @@
 import cli
 import io
 import system
-import ./cluster { Cluster }
 import ./map_files { BadFile }
 import ./random_script { Recipe }
 import ./script
 import ./simulation { Unwritable }
 
 // A map is written only if every edit and undo before it was carried out.
-claim before map_files.write(_, _) {
-  Cluster.make never failed and Cluster.undo never failed and Cluster.undo never returned false
-}
+claim before map_files.write(_, _) { simulation.no_edit_was_skipped() }
 
 claim never uses files except [files.read, map_files.write]
 

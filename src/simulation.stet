@@ -11,6 +11,11 @@ pub type Outcome = complete | skipped_a_write
 
 pub data Unwritable { line_number: Int, message: Text }
 
+// Says whether every edit and undo so far was carried out.
+pub spec fn no_edit_was_skipped() -> Bool {
+  Cluster.make never failed and Cluster.undo never failed and Cluster.undo never returned false
+}
+
 // Stops at the first map that can't be written.
 pub fn run<E>(
   plan: Script,
@@ -25,16 +30,22 @@ pub fn run<E>(
   // To stay ready for an undo, a node merges patches twice in its latest edit's area.
   nodes.allows_undo = plan.steps.any(step => step.command is :undo(_))
 
+  var first_missed: Int? = none  // the line of the first edit or undo that was skipped
   for step in plan.steps {
+    invariant first_missed is not none or no_edit_was_skipped()
+
     // A script can't know when a node will crash by chance, or what it will have heard, so these
     // aren't its mistakes.
-    reason = carry_out(edit nodes, step, setup, print, write) catch NodeDown(down) {
+    reason = carry_out(edit nodes, step, setup, first_missed, print, write) catch NodeDown(down) {
       "{setup.nodes[down.id]} is down"
     }
 
     if reason is some(why) {
       print("skipped line {step.line_number}: {why}")
       if step.command is :write(_, _, _) { outcome = :skipped_a_write }
+      if step.command is :make(_, _) | :undo(_) and first_missed is none {
+        first_missed = step.line_number
+      }
     }
   }
 
@@ -47,6 +58,7 @@ fn carry_out<E>(
   edit nodes: Cluster,
   step: Step,
   setup: Setup,
+  first_missed: Int?,
   print: fn(Str),
   write: fn(Text?, Export) fails E,
 ) -> Text? {
@@ -68,11 +80,13 @@ fn carry_out<E>(
     :write(id, field, file) => {
       title = title_of(id, field, setup)
       state = nodes.replica_of(id)
+      doubt = first_missed.map(line => "line {line} was skipped, so the map may be wrong")
       map = Export(state.fields[field], state.sources[field]) catch refusal {
         match refusal {
           Disputed(found) =>
             return "{title} has {found.cell_count} of {setup.grid.cell_count()} cells disputed"
           TooLarge(found) => {
+            if doubt is not none { return doubt }
             cause = "{title} is beyond 64 bits at {found.cell.x},{found.cell.y}"
             fail Unwritable {
               line_number: step.line_number,
@@ -82,6 +96,7 @@ fn carry_out<E>(
         }
       }
 
+      if doubt is not none { return doubt }
       write(file, map)
       if file is some(name) { print("{title}: wrote {name}") }
     }
