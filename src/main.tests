@@ -791,3 +791,50 @@ test "after a skipped edit, a value beyond 64 bits doesn't stop the run" with sc
     }
   })
 }
+
+test "two names that aren't UTF-8 are refused, and don't become one" with scenarios {
+  with_tool(() => {
+    latin_1 = concat([
+      header,
+      "ann: write height h",
+      [0xf6],
+      "he.asc\nann: write height h",
+      [0xe4],
+      "he.asc\n",
+    ])
+    expect run_command("run -", input: latin_1) == CommandResult {
+      exit_code: 1,
+      stderr: "gridpatch: line 4: file names must be UTF-8, with no U+FFFD, unlike h\u{fffd}he.asc\n",
+    }
+
+    expect read_file("h\u{fffd}he.asc") is none
+  })
+}
+
+test "nothing is run if a file's name is already damaged" with scenarios {
+  (lines, name) = each(
+    ("ann: write h first.asc\nann: write h", "h\u{fffd}he.asc"),
+    ("field i from missing.asc\nfield j from", "h\u{fffd}he/t.asc"),
+  )
+  with_tool(() => {
+    stderr = "gridpatch: line 5: file names must be UTF-8, with no U+FFFD, unlike {name}\n"
+    expect run_on_two_cells(["{lines} {name}"]) == CommandResult { exit_code: 1, stderr }
+    expect read_file("first.asc") is none
+  })
+}
+
+test "other names work, and so do any bytes in a comment or a map's header" with scenarios {
+  with_tool(() => {
+    map = concat(["ncols 2\nnrows 1\nunit H", [0xf6], "he\n10 20\n"])
+    write_file("高.asc", map)
+    input = concat([
+      "grid 2x1 # ",
+      [0xf6],
+      "\nnodes cy\nfield h from 高.asc#",
+      [0xe4],
+      "\ncy: write h höhe.asc # was h\u{fffd}he.asc\n",
+    ])
+    expect run_command("run -", input) == CommandResult { stdout: "h at cy: wrote höhe.asc\n" }
+    expect scenarios.read_file_bytes("höhe.asc") == map
+  })
+}
