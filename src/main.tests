@@ -838,3 +838,34 @@ test "other names work, and so do any bytes in a comment or a map's header" with
     expect scenarios.read_file_bytes("höhe.asc") == map
   })
 }
+
+type NamePart = byte(u8) | letter(Char) | damage
+type NameParts = List<NamePart> where it.size <= 50  // A disk limits a name to 255 bytes.
+
+// An ASCII character could end the name or start a folder, so those are all spelled x.
+fn NamePart.spelling(self) -> List<u8> {
+  match self {
+    :byte(byte) if byte >= 128 => [byte]
+    :letter(letter) if Int(letter) >= 128 => concat(["{letter}"])
+    :damage => concat(["\u{fffd}"])
+    else => ['x']
+  }
+}
+
+test "a file's name is used exactly as it's given, or the script is refused" (parts: NameParts)
+    with scenarios {
+  name = concat(["map", parts.flat_map(part => part.spelling())])
+  with_tool(() => {
+    writing = run_command("run -", input: concat([header, "ann: write height ", name, "#why"]))
+    reading = run_command("run -", input: concat([header, "field again from ", name]))
+    if name.utf8() is some(text) and not text.contains("\u{fffd}") {
+      expect writing == CommandResult { stdout: "height at ann: wrote {text}\n" }
+      expect read_file(text) is not none and reading == CommandResult {}
+    } else {
+      for outcome in [writing, reading] {
+        expect outcome.exit_code == 1 and outcome.stdout == ""
+        expect outcome.stderr.starts_with("gridpatch: line 4: file names must be UTF-8")
+      }
+    }
+  })
+}

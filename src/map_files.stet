@@ -3,7 +3,7 @@ import io
 import system
 import ./export { Export }
 import ./raster { BadMap }
-import ./script { Setup }
+import ./script { FileName, Setup }
 import ./source { Source }
 
 pub data BadFile { name: Text, fault: BadMap }
@@ -28,16 +28,16 @@ pub fn read_sources(setup: Setup) -> List<Source> {
   sources
 }
 
-fn read_map(name: Str, setup: Setup) -> Source {
+fn read_map(name: FileName, setup: Setup) -> Source {
   file = io.read(path_of(name))
   map = raster.parse(file, setup.grid) catch fault { fail BadFile { name, fault } }
   :map(Frozen.of(map))
 }
 
 // Replaces the file whole or not at all, or prints the map if there's no file.
-pub fn write(file: Text?, map: Export) {
+pub fn write(file: FileName?, map: Export) {
   io.save_or_print(file.map(name => path_of(name)), add => map.write(add))
 }
 
 // A script is its user's own commands, so like a shell it may name a file in any folder.
-fn path_of(name: Str) -> Path { system.any_path(name) }
+fn path_of(name: FileName) -> Path { system.any_path(name) }

@@ -5,7 +5,11 @@ import ./rect { Rect }
 import ./replica { Edit, FieldId }
 import ./version { NodeId }
 
-pub type Start = value(Int) | file(Text)
+// A script is read with U+FFFD in place of any bytes that aren't UTF-8, so a name that has one may
+// not be the name that was given.
+pub type FileName = Text where not it.contains("\u{fffd}")
+
+pub type Start = value(Int) | file(FileName)
 pub data Field { name: Text, start: Start }
 pub data Setup { grid: Rect, nodes: List<Text>, fields: List<Field> }
 
@@ -14,7 +18,7 @@ pub type Command =
   | undo(NodeId)
   | show(NodeId, FieldId, Rect)
   | pieces(NodeId, FieldId, Rect)
-  | write(NodeId, FieldId, file: Text?)  // prints the map if there's no file
+  | write(NodeId, FieldId, file: FileName?)  // prints the map if there's no file
   | send(NodeId, NodeId)
   | crash(NodeId)
   | restart(NodeId)

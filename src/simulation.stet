@@ -3,7 +3,7 @@ import ./cluster { Cluster, NodeDown }
 import ./export { Disputed, Export, TooLarge }
 import ./replica { FieldId }
 import ./report
-import ./script { Script, Setup, Step }
+import ./script { FileName, Script, Setup, Step }
 import ./source { Source }
 import ./version { NodeId }
 
@@ -22,7 +22,7 @@ pub fn run<E>(
   sources: [Source],
   seed: Int,
   print: fn(Str),
-  write: fn(Text?, Export) fails E,
+  write: fn(FileName?, Export) fails E,
 ) -> Outcome {
   setup = plan.setup
   var nodes = Cluster(setup.nodes.size, setup.grid, sources, seed), outcome = Outcome.complete
@@ -60,7 +60,7 @@ fn carry_out<E>(
   setup: Setup,
   first_missed: Int?,
   print: fn(Str),
-  write: fn(Text?, Export) fails E,
+  write: fn(FileName?, Export) fails E,
 ) -> Text? {
   command = step.command
   match command {
