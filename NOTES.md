@@ -16,6 +16,7 @@ None.
 10. An edit followed at once by its undo leaves every value, dispute and piece as it was.
 11. An undo that's skipped changes nothing.
 12. A map is written only if every edit and undo before it in the script was carried out.
+13. A file's name is used exactly as the script gives it, or the script is refused.
 
 ## Other rules
 - A disputed cell has the value that rests on the oldest replacement. So where a replacement clashes with an adjustment, the adjusted value stands and the replacement is the alternative.

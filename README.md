@@ -80,7 +80,7 @@ Two things to beware of:
 - **A value that's adjusted onto the `NODATA_value` reads back as a hole** once it's written, though it isn't one in the run that wrote it.
 
 ## Scripts
-A script begins with its grid, its nodes, and one or more fields with the value or the map that their cells start from. `#` starts a comment.
+A script begins with its grid, its nodes, and one or more fields with the value or the map that their cells start from. `#` starts a comment, which may have any bytes. A file's name has to be UTF-8, with no U+FFFD, the mark of a name that's already damaged. Any other is a mistake in the script.
 
     grid 10x5
     nodes ann bob cy
@@ -172,6 +172,7 @@ The whole-run proofs are in src/any_run.stet, which drives the real nodes and is
 - That an undo leaves the field cut into the same rectangles as before the edit.
 - That an undo is skipped only for the reasons given above. Runs with undos are compared with the same model, which deletes the edit from its logs.
 - That a map which is untouched, or adjusted all over, is one piece.
+- That a file's name is used exactly as the script gives it, or the script is refused.
 - Reading maps, and finding a cell's number in one.
 - That a field is written whenever it has no dispute, fits in 64 bits and follows no skipped edit or undo, that the file reads back as the writer's values, and that it's replaced whole or not at all.
 - That every edit reaches every node in the end, and that rejoining and `sync` come to an end.

@@ -78,7 +78,10 @@ fn Line.new_field(self, earlier: [Field]) -> Field {
   taken = earlier.map(each => each.name)
   match @words {
     ["field", name, value] => Field { name: @new_name(name, taken), start: :value(@integer(value)) }
-    ["field", name, "from", file] => Field { name: @new_name(name, taken), start: :file(file) }
+    ["field", name, "from", file] => Field {
+      name: @new_name(name, taken),
+      start: :file(@file_name(file)),
+    }
     else => fail @mistake("expected field NAME VALUE or field NAME from FILE")
   }
 }
@@ -90,6 +93,10 @@ fn Line.new_name(self, word: Str, taken: [Text]) -> Text {
 
   if taken.any(name => name == word) { fail @mistake("{word} is named twice") }
   word
+}
+
+fn Line.file_name(self, word: Str) -> FileName {
+  FileName.of(word) else fail @mistake("file names must be UTF-8, with no U+FFFD, unlike {word}")
 }
 
 fn Line.command(self, setup: Setup) -> Command {
@@ -115,7 +122,7 @@ fn Line.node_command(self, node: NodeId, setup: Setup) -> Command {
     ["show", field, ..] => :show(node, @field(field, setup), @window(setup.grid))
     ["pieces", field, ..] => :pieces(node, @field(field, setup), @window(setup.grid))
     ["write", field, "-"] => :write(node, @field(field, setup), none)
-    ["write", field, file] => :write(node, @field(field, setup), file)
+    ["write", field, file] => :write(node, @field(field, setup), @file_name(file))
     ["write", ..] => fail @mistake("expected write FIELD FILE")
     ["send", receiver] => :send(node, @node(receiver, setup))
     ["crash"] => :crash(node)
