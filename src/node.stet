@@ -94,6 +94,9 @@ pub fn Node.start(take storage: Storage) -> Node {
   claim result.replica == old storage.saved and result.storage.saved == old storage.saved
   claim result.way_back is none
 
+  // However often it crashes, it replays no edit, undo or patch twice.
+  claim result.storage.journal.is_empty()
+
   var restored = storage.checkpoint
   for at, record in storage.journal {
     invariant replayed(storage.checkpoint, storage.journal[..at]) == restored

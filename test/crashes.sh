@@ -6,14 +6,12 @@ set -eu
 # Reads the script's edits from standard input.
 check() {
   echo "$1"
-  cat > edits
-  for chance in 0 5; do
-    { cat edits; printf 'faults crash=%d\nrun 1000\nsync\ncy: pieces h\n' $chance; } > "$chance.txt"
-  done
+  { cat; printf 'faults crash=5\nrun 1000\nsync\ncy: pieces h\n'; } > crashes.txt
+  grep -v crash crashes.txt > calm.txt
 
   start=$(date +%s)
-  "$PROGRAM" run 0.txt > calm
-  timeout $((3 * ($(date +%s) - start) + 10)) "$PROGRAM" run 5.txt > out
+  "$PROGRAM" run calm.txt > calm
+  timeout $((3 * ($(date +%s) - start) + 10)) "$PROGRAM" run crashes.txt > out
   tail -1 out | grep -q ' [0-9][0-9][0-9] crashes: the nodes are in step$'
   sed '$d' calm > expected
   sed '$d' out | cmp expected -
@@ -27,6 +25,16 @@ earth() {
 }
 
 { earth; yes 'ann: add h 0,0 43200x21600 1' | head -60; } | check 'adjustments of everything'
+
+# Here each of ann's crashes loses news that she hadn't saved.
+{
+  earth
+  yes 'ann: settle h 0,0 43200x21600 1' | head -50
+  echo 'sync'
+  for x in $(seq 60); do
+    printf 'bob: add h %d,0 1x1 1\nbob: send ann\nann: crash\nann: restart\n' "$x"
+  done
+} | check 'news that is lost'
 
 awk 'BEGIN {
   srand(1)
