@@ -119,7 +119,7 @@ It goes back one step, and there's no redo. A `settle` or `pick` that changed no
 - **A map** (src/raster.stet, src/source.stet, src/export.stet) is shared by all the nodes, and never changes. A piece says only `map+5` (src/form.stet), and each cell's number is looked up to show, settle or write it.
 - **A node** (src/replica.stet, src/node.stet) sends its version vector to one peer in each tick, and gets back a patch of the pieces that are news to it. It saves an edit before anyone can hear of it, and refuses a patch that builds on something it lost in a crash.
 - **An undo** (src/replica.stet, src/node.stet) lays back the pieces that the edit replaced. Until then the node merges each patch into those too, so they're always what it would have without the edit.
-- **The simulation** is in src/network.stet and src/cluster.stet. A node's storage is simulated too, and a save is all or nothing. Only `write` writes a file.
+- **The simulation** is in src/network.stet and src/cluster.stet. A node's storage is simulated too, and a save is all or nothing. A restart replays what was saved since the last checkpoint, and makes a new one. If the node had nothing unsaved, that's proved to give the pieces that it had, so the simulation just keeps them. Only `write` writes a file.
 
 Cost follows the pieces and not the cells. On a 43200x21600 grid with three nodes, 10,000 random edits of up to 500x500 took about 5 seconds and 35 MB. A piece lists every adjustment since it was last replaced, so deep overlaps cost more: 1,000 adjustments of up to 10000x10000, with no replacement and one in each tick, took 27 seconds and 0.7 GB, and 2,000 took 4 minutes and 5 GB. Each edit also looks through all of its field's pieces, so 100,000 small edits, with no ticks between them, took 30 seconds. Every node has its own pieces in memory, and there's no limit on the number of nodes or edits but that.
 
@@ -154,6 +154,7 @@ An *adjustment* is an `add`. A *replacement* is a field's first value, a `set`, 
 
 **Crashes**
 - A node saves at each of its own edits and undos and at every fourth tick, and restarts exactly as it last saved. No tick, crash, restart or `sync` makes it forget an edit that it has saved. A crash does lose what it has heard since, and below that no longer counts as seen.
+- A restart that replays any saved edit, undo or patch leaves none to be replayed again.
 - Old patches don't pile up. A node keeps at most 64 saved ones and 64 unsaved ones, and neither set has more pieces than the fields that it leads to. That limits pieces, and not bytes, and leaves out the pieces that it keeps for an undo.
 
 **Whole runs.** These hold of every cell, for any number of nodes that edit, undo, save and crash in any order, while patches are lost, repeated, reordered or given to the wrong node.
@@ -178,4 +179,4 @@ The whole-run proofs are in src/any_run.stet, which drives the real nodes and is
 - That every edit reaches every node in the end, and that rejoining and `sync` come to an end.
 - Reading scripts, the simulated network, when nodes crash and restart, the counts of messages, and the text of reports, including which cells they mark as disputed.
 
-At run time, a restart checks that each saved patch merges again.
+At run time, a restart checks that each patch that it replays merges again.

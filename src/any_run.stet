@@ -6,7 +6,7 @@ import ./form { Form, Ground }
 import ./history { Action, Head, History }
 import ./log_undo { is_not_built_on, without }
 import ./log_values { added_after, explains, explains_every_head, has_no_clash, stands }
-import ./node { Node, Storage }
+import ./node { Node }
 import ./pooling { Adjustment }
 import ./rect { Cell, Rect }
 import ./replica { Edit, FieldId, Replica, Undo }
@@ -176,14 +176,14 @@ pub fn Run.new(node_count: Size, grid: Rect, sources: [Source], place: Place) ->
   first = sources[place.field].first_form()
   states = List.filled_by(node_count, id => Replica(id, grid, sources))
   start = Event { head: History(first).heads[0], seen: Seen(), effect: :replace(first) }
-  Run { place, nodes: states.map(state => Node.start(Storage(state))), states, log: [start] }
+  Run { place, nodes: states.map(state => Node(state)), states, log: [start] }
 }
 
 pub fn Run.save(edit self, id: NodeId) { @nodes[id].save() }
 
 pub fn Run.tick(edit self, id: NodeId, now: Size) { _ = @nodes[id].tick(now, @nodes.size) }
 
-pub fn Run.crash_and_restart(edit self, id: NodeId) { @nodes[id] = Node.start(@nodes[id].crash()) }
+pub fn Run.crash_and_restart(edit self, id: NodeId) { @nodes[id].restart() }
 
 pub fn Run.answer(edit self, id: NodeId, question: Seen) {
   if @nodes[id].receive(:ask(question)) is not none { @sent.push(@nodes[id].replica) }

@@ -1,21 +1,21 @@
 // Runs nodes on the simulated network, a tick at a time, and crashes them. A seed repeats a run.
 import random { Rng }
 import ./network { Envelope, Faults, Network, Percent, happens }
-import ./node { Message, Node, Storage }
+import ./node { Message, Node }
 import ./rect { Rect }
 import ./replica { Edit, Replica }
 import ./source { Source }
 import ./version { NodeId, Seen }
 
 // A node that crashed by chance has a tick at which it restarts. Others wait to be restarted.
-type Machine = up(Node) | down(Storage, restart_at: Int?)
+type Status = up | down(restart_at: Int?)
 
-spec fn Machine.saved(self) -> Seen {
-  match self {
-    :up(running) => running.storage.saved.seen
-    :down(storage, _) => storage.saved.seen
-  }
-}
+// A node that's down takes part in nothing. What it hadn't saved is dropped as it restarts.
+type Machine { node: Node, status: Status = :up }
+
+fn Machine.is_up(self) -> Bool { @status is :up }
+
+spec fn Machine.saved(self) -> Seen { @node.storage.saved.seen }
 
 spec fn keeps_saved(before: [Machine], after: [Machine]) -> Bool {
   after.size == before.size
@@ -38,21 +38,20 @@ pub type Cluster {
   claim every method except [running] { keeps_saved(old @machines, @machines) }
 
 pub fn Cluster.new(node_count: Size, grid: Rect, sources: [Source], seed: Int) -> Cluster {
-  machines =
-    List.filled_by(node_count, id => Machine.up(Node.start(Storage(Replica(id, grid, sources)))))
+  machines = List.filled_by(node_count, id => Machine { node: Node(Replica(id, grid, sources)) })
   Cluster { machines, rng: random.new(seed) }
 }
 
 pub fn Cluster.replica_of(self, id: NodeId) -> read Replica { @running(id).replica }
 
 fn Cluster.running(self, id: NodeId) -> edit Node fails NodeDown {
-  if edit @machines[id] is :up(running) { running } else { fail NodeDown { id } }
+  if @machines[id].is_up() { @machines[id].node } else { fail NodeDown { id } }
 }
 
 pub fn Cluster.make(edit self, id: NodeId, change: Edit) {
-  claim succeeds == (old @machines[id] is :up(_))
+  claim succeeds == (old @machines[id]).is_up()
   claim if succeeds {
-    @machines[id] is :up(author) and author.storage.saved == author.replica
+    @machines[id].is_up() and @machines[id].node.storage.saved == @machines[id].node.replica
   }
 
   @running(id).make(change)
@@ -61,9 +60,9 @@ pub fn Cluster.make(edit self, id: NodeId, change: Edit) {
 
 // Returns false if the node has no edit that can be undone.
 pub fn Cluster.undo(edit self, id: NodeId) -> Bool {
-  claim succeeds == (old @machines[id] is :up(_))
+  claim succeeds == (old @machines[id]).is_up()
   claim if succeeds and result {
-    @machines[id] is :up(author) and author.storage.saved == author.replica
+    @machines[id].is_up() and @machines[id].node.storage.saved == @machines[id].node.replica
   } else {
     identical(self, old self)
   }
@@ -78,18 +77,14 @@ pub fn Cluster.send(edit self, sender: NodeId, receiver: NodeId) {
 }
 
 pub fn Cluster.crash(edit self, id: NodeId, restart_at: Int? = none) {
-  match edit @machines[id] {
-    :up(running) => {
-      storage = running.crash()
-      @machines[id] = :down(storage, restart_at)
-      @crash_count += 1
-    }
-    :down(_, planned) => planned = restart_at
-  }
+  if @machines[id].is_up() { @crash_count += 1 }
+  @machines[id].status = :down(restart_at)
 }
 
 pub fn Cluster.restart(edit self, id: NodeId) {
-  if @machines[id] is :down(storage, _) { @machines[id] = :up(Node.start(copy storage)) }
+  if @machines[id].is_up() { return }
+  @machines[id].node.restart()
+  @machines[id].status = :up
 }
 
 pub fn Cluster.tick(edit self) {
@@ -103,32 +98,33 @@ pub fn Cluster.tick(edit self) {
 
 fn Cluster.deliver(edit self, take envelope: Envelope<Message>) {
   Envelope { sender, receiver, message } = take envelope
-  if edit @machines[receiver] is :up(running) and running.receive(message) is some(reply) {
+  if @machines[receiver].is_up() and @machines[receiver].node.receive(message) is some(reply) {
     @network.send(Envelope { sender: receiver, receiver: sender, message: reply }, edit @rng)
   }
 }
 
 fn Cluster.crash_or_recover(edit self, id: NodeId) {
-  match @machines[id] {
-    :up(_) => if happens(@crash_chance, edit @rng) {
+  match @machines[id].status {
+    :up => if happens(@crash_chance, edit @rng) {
       downtime = @rng.between(1, max_downtime)
       @crash(id, @network.now + downtime)
     }
-    :down(_, restart_at) => if restart_at == @network.now { @restart(id) }
+    :down(restart_at) => if restart_at == @network.now { @restart(id) }
   }
 }
 
 fn Cluster.ask_a_peer(edit self, id: NodeId) {
   node_count = @machines.size
-  if edit @machines[id] is :up(running) and running.tick(@network.now, node_count) is some(peer) {
-    @network.send(Envelope { sender: id, receiver: peer, message: running.ask() }, edit @rng)
+  edit machine = @machines[id]
+  if machine.is_up() and machine.node.tick(@network.now, node_count) is some(peer) {
+    @network.send(Envelope { sender: id, receiver: peer, message: machine.node.ask() }, edit @rng)
   }
 }
 
 // Says whether every node is up, and has seen the same edits.
 pub fn Cluster.is_in_step(self) -> Bool {
-  some(:up(first)) = @machines.first() else return @machines.is_empty()
-  @machines.all(machine => machine is :up(other) and other.replica.seen == first.replica.seen)
+  first = @machines.first() else return true
+  @machines.all(each => each.is_up() and each.node.replica.seen == first.node.replica.seen)
 }
 
 // Restarts every node, ends any split, and runs without faults until every node has saved every
@@ -143,7 +139,5 @@ pub fn Cluster.sync(edit self) {
   @network.faults = faults
   @crash_chance = crash_chance
 
-  for edit machine in @machines {
-    if edit machine is :up(running) { running.save() }
-  }
+  for edit machine in @machines { machine.node.save() }
 }

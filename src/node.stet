@@ -50,8 +50,8 @@ fn is_worth_keeping(records: [Record], state: Replica) -> Bool {
   records.size <= max_journal_size and piece_count(records) <= state.piece_count()
 }
 
-// A running node. `unsaved` has the patches that it has merged since it last saved. It's none once
-// they aren't worth keeping, and the next save is then a checkpoint.
+// `unsaved` has the patches that the node has merged since it last saved. It's none once they
+// aren't worth keeping, and the next save is then a checkpoint.
 pub type Node {
   pub readonly replica: Replica,
   pub readonly storage: Storage,
@@ -66,7 +66,7 @@ pub type Node {
     records.size <= 64 and piece_count(records) <= @replica.piece_count()
   }
 
-pub fn Storage.new(take first: Replica) -> Storage {
+fn Storage.new(take first: Replica) -> Storage {
   claim result.saved == old first
 
   Storage { saved: proof_only(first), checkpoint: first }
@@ -89,17 +89,13 @@ fn Storage.save(edit self, state: Replica, take unsaved: List<Record>?) {
   self = Storage(state)
 }
 
-pub fn Node.start(take storage: Storage) -> Node {
-  // A node restarts exactly as it was when it last saved.
-  claim result.replica == old storage.saved and result.storage.saved == old storage.saved
-  claim result.way_back is none
+// Replays the journal, and keeps the result as the new checkpoint.
+fn Storage.recover(edit self) -> Replica {
+  claim result == old @saved and @saved == old @saved and @journal.is_empty()
 
-  // However often it crashes, it replays no edit, undo or patch twice.
-  claim result.storage.journal.is_empty()
-
-  var restored = storage.checkpoint
-  for at, record in storage.journal {
-    invariant replayed(storage.checkpoint, storage.journal[..at]) == restored
+  var restored = @checkpoint
+  for at, record in @journal {
+    invariant replayed(@checkpoint, @journal[..at]) == restored
 
     match record {
       :made(change) => _ = restored.make(change)
@@ -110,14 +106,32 @@ pub fn Node.start(take storage: Storage) -> Node {
     }
   }
 
-  Node { replica: restored, storage }
+  if not @journal.is_empty() { self = Storage(restored) }
+  restored
 }
 
-// Returns all that a crash leaves of the node.
-pub fn Node.crash(self) -> Storage {
-  claim result.saved == @storage.saved
+pub fn Node.new(take first: Replica) -> Node {
+  claim result.replica == old first and result.storage.saved == old first
+  claim result.way_back is none
 
-  copy @storage
+  Node { storage: Storage(first), replica: first }
+}
+
+// Starts again after a crash.
+pub fn Node.restart(edit self) {
+  // A node restarts exactly as it was when it last saved.
+  claim @replica == old @storage.saved and @storage.saved == old @storage.saved
+  claim @way_back is none
+
+  // However often it crashes, it replays no edit, undo or patch twice.
+  claim @storage.journal.is_empty()
+    or (Replica.make never called and Replica.take_back never called and Replica.merge never called)
+
+  // With nothing unsaved, the storage is proved to give back this very replica. So the simulation
+  // keeps it, since even copying a large one at every crash would take most of a run.
+  if @unsaved is not some([]) { @replica = @storage.recover() }
+  @unsaved = []
+  @way_back = none
 }
 
 pub fn Node.save(edit self) {

@@ -3,9 +3,15 @@ import ./history { Action }
 import ./rect { Cell }
 import ./small_grid { Corners, area_at, grid }
 
-fn new_node(id: Size) -> Node { Node.start(Storage(Replica(id, grid, [:flat(0)]))) }
+fn new_node(id: Size) -> Node { Node(Replica(id, grid, [:flat(0)])) }
 
-fn Node.restarted(self) -> Node { Node.start(@crash()) }
+// The storage alone has to give the same replica, even where a restart doesn't read it.
+fn Node.restarted(self) -> Node {
+  var again = copy self, storage = copy @storage
+  again.restart()
+  expect again.replica == storage.recover()
+  again
+}
 
 fn Node.raise(edit self, x: Int) {
   @make(Edit { field: 0, area: area_at(x, 0, 1, 1), action: :add(1) })
