@@ -127,6 +127,10 @@ A rough 4320x2160 terrain map, with three nodes and 1,000 edits of 100 to 200 ce
 
 An undo costs about as much as its edit. After 15,000 edits on a 43200x21600 grid, flattening all of it and undoing that took under half a second.
 
+A slope of 10,800 columns, drawn in any order, was shown, written or replaced in about a second or less. Laying many rows across many columns costs more, since each row cuts each column. With that whole slope disputed, undoing its `settle` took 5 seconds, and on a map the `settle` itself took a minute. Sending it to a node that still has the columns is slow in the same way.
+
+Crashes add little. After three edits of a whole 4320x2160 land-cover map, 1,000 ticks and a `sync`, a run had taken about 8 seconds, with no crashes or with 120.
+
 ## What's proved
 These rules of the nodes hold for all inputs, unless the program panics or never ends. That a script's lines and the simulator drive the nodes correctly is only tested.
 
@@ -177,6 +181,7 @@ The whole-run proofs are in src/any_run.stet, which drives the real nodes and is
 - Reading maps, and finding a cell's number in one.
 - That a field is written whenever it has no dispute, fits in 64 bits and follows no skipped edit or undo, that the file reads back as the writer's values, and that it's replaced whole or not at all.
 - That every edit reaches every node in the end, and that rejoining and `sync` come to an end.
+- How long anything takes.
 - Reading scripts, the simulated network, when nodes crash and restart, the counts of messages, and the text of reports, including which cells they mark as disputed.
 
 At run time, a restart checks that each patch that it replays merges again.
