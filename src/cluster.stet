@@ -82,6 +82,12 @@ pub fn Cluster.crash(edit self, id: NodeId, restart_at: Int? = none) {
 }
 
 pub fn Cluster.restart(edit self, id: NodeId) {
+  // A node that was down comes back with just what it had saved.
+  claim @machines[id].is_up()
+  claim if not (old @machines[id]).is_up() {
+    @machines[id].node.replica == old @machines[id].node.storage.saved
+  }
+
   if @machines[id].is_up() { return }
   @machines[id].node.restart()
   @machines[id].status = :up
