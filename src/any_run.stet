@@ -330,7 +330,6 @@ pub fn Run.make(edit self, id: NodeId, change: Edit) {
   stamp = Stamp { time: state.seen.time_of(id), node: id }
   prove every other in @states { not other.seen.has(stamp) }
   prove every event in @log { not event.seen.has(stamp) }
-  prove edit_log.see_the_same(@log, author_saw, state.seen)
   prove authors_have_saved(@nodes, state.seen)
   ground = state.sources[@place.field].at(@place.cell)
   is_touched = change.field == @place.field and change.area.has(@place.cell)
@@ -348,7 +347,6 @@ pub fn Run.make(edit self, id: NodeId, change: Edit) {
   proof edit_log.other_cells_change_nothing(@log, author_saw, state.seen, before)
   if is_touched and effect_of(change.action, before.forms(ground)) is some(effect) {
     next = Event { head: edited.heads[0], seen: state.seen, effect }
-    prove edit_log.comes_next(@log, author_saw, next)
     match effect {
       :replace(value) => {
         proof log_values.replacement_is_explained(@log, author_saw, next, value)

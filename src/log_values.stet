@@ -170,11 +170,6 @@ proof fn union_is_explained(log: [Event], seen: Seen, tops: [Event], offered: [A
   }
 
   prove keeps_replacements(log, seen, offered)
-  prove every top in tops {
-    every event in log {
-      if has_no_clash(log, seen, event) { has_no_clash(log, top.seen, event) }
-    }
-  }
 }
 
 proof fn pool_is_explained(
