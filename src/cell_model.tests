@@ -1,6 +1,6 @@
 // The slow way that pieces have to match: every cell has its own log of every edit, and every edit
 // lists all those that its author had seen. It has no pieces, patches or merging.
-import ./export { Disputed, Export, TooLarge }
+import ./export { Disputed, Export, TooLarge, Undisputed }
 import ./raster
 import ./rect { Cell }
 import ./replica { Edit, Replica }
@@ -200,7 +200,7 @@ pub fn Model.check(self, actual: Replica) {
 pub fn Model.check_export(self, actual: Replica, field: Size) {
   cells = cells_of(grid).map(cell => @logs[(field, cell)].values(@knowledge[actual.node].names))
   disputed = cells.count(values => values.size > 1)
-  map = Export(actual.fields[field], actual.sources[field]) catch refusal {
+  map = Export(Undisputed(actual.fields[field], actual.sources[field])) catch refusal {
     match refusal {
       Disputed(found) => expect disputed > 0 and found.cell_count == disputed
       TooLarge(_) => expect disputed == 0 and cells.any(values => Int.of(values[0]) is none)

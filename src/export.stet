@@ -4,13 +4,16 @@ import ./rect { Cell, Rect }
 import ./source { Region, Source, is_disputed }
 import ./tiling { Tiling, coverage, holds }
 
-// A field that has passed both checks. Nothing else can be written.
-pub type Export { start: Source, grid: Rect, regions: List<Region> }
+// A field with just one value in each cell.
+pub type Undisputed { start: Source, grid: Rect, regions: List<Region> }
+
+// An undisputed field whose values all fit in a map. Nothing else can be written.
+pub type Export { field: Undisputed }
 
 pub data Disputed { cell_count: i128 }
 pub data TooLarge { cell: Cell }
 
-pub fn Export.new(field: Tiling<History>, start: Source) -> Export {
+pub fn Undisputed.new(field: Tiling<History>, start: Source) -> Undisputed {
   // No dispute is hidden.
   claim every cell: Cell, value: History {
     if holds(field.pieces, cell, value)
@@ -42,8 +45,14 @@ pub fn Export.new(field: Tiling<History>, start: Source) -> Export {
     fail Disputed { cell_count: source.disputes(regions).sum(region => region.area.cell_count()) }
   }
 
-  for region in regions { check_size(region, start) }
-  Export { start, grid: field.bounds, regions }
+  Undisputed { start, grid: field.bounds, regions }
+}
+
+pub fn Export.new(take field: Undisputed) -> Export {
+  claim if succeeds { result.field == old field }
+
+  for region in field.regions { check_size(region, field.start) }
+  Export { field }
 }
 
 // Sums are exact beyond 64 bits, but a map's numbers have to fit.
@@ -59,16 +68,17 @@ fn check_size(region: Region, start: Source) {
 
 // Gives `add` the map's bytes a few at a time, since a field can be far larger than memory.
 pub fn Export.write<E>(self, add: fn([u8]) fails E) {
-  match @start {
+  Undisputed { start, grid, regions } = @field
+  match start {
     :map(map) => add(map.header)
     :flat(_) =>
-      add("ncols {@grid.width()}\nnrows {@grid.height()}\nxllcorner 0\nyllcorner 0\ncellsize 1\n")
+      add("ncols {grid.width()}\nnrows {grid.height()}\nxllcorner 0\nyllcorner 0\ncellsize 1\n")
   }
 
   var in_row = List<read Region>(), next = 0, word = ""
-  for y in @grid.top..@grid.bottom {
+  for y in grid.top..grid.bottom {
     in_row.retain(region => region.area.bottom > y)
-    while @regions.get(next) is some(region) and region.area.top == y {
+    while regions.get(next) is some(region) and region.area.top == y {
       in_row.push(region)
       next += 1
     }
@@ -77,8 +87,8 @@ pub fn Export.write<E>(self, add: fn([u8]) fails E) {
     for region in in_row {
       for x in region.area.left..region.area.right {
         word.clear()
-        word.add_int(Int(@start.value_in(region, Cell { x, y })))
-        word.push(if x + 1 == @grid.right { '\n' } else { ' ' })
+        word.add_int(Int(start.value_in(region, Cell { x, y })))
+        word.push(if x + 1 == grid.right { '\n' } else { ' ' })
         add(word)
       }
     }

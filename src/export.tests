@@ -7,7 +7,7 @@ const grid = area_at(0, 0, 3, 2)
 fn written(start: Source, area: Rect, action: Action) -> Text {
   var ann = Replica(0, grid, [start]), file = List<u8>()
   _ = ann.make(Edit { field: 0, area, action })
-  Export(ann.fields[0], start).write(bytes => file.extend(bytes))
+  Export(Undisputed(ann.fields[0], start)).write(bytes => file.extend(bytes))
   file.into_text_lossy()
 }
 

@@ -1,6 +1,6 @@
 // Carries out a script on a cluster.
 import ./cluster { Cluster, NodeDown }
-import ./export { Disputed, Export, TooLarge }
+import ./export { Disputed, Export, Undisputed }
 import ./replica { FieldId }
 import ./report
 import ./script { FileName, Script, Setup, Step }
@@ -77,29 +77,9 @@ fn carry_out<E>(
 
       for line in lines { print(line) }
     }
-    :write(id, field, file) => {
-      title = title_of(id, field, setup)
-      state = nodes.replica_of(id)
-      doubt = first_missed.map(line => "line {line} was skipped, so the map may be wrong")
-      map = Export(state.fields[field], state.sources[field]) catch refusal {
-        match refusal {
-          Disputed(found) =>
-            return "{title} has {found.cell_count} of {setup.grid.cell_count()} cells disputed"
-          TooLarge(found) => {
-            if doubt is not none { return doubt }
-            cause = "{title} is beyond 64 bits at {found.cell.x},{found.cell.y}"
-            fail Unwritable {
-              line_number: step.line_number,
-              message: "can't write {file else "the map"}: {cause}",
-            }
-          }
-        }
-      }
-
-      if doubt is not none { return doubt }
-      write(file, map)
-      if file is some(name) { print("{title}: wrote {name}") }
-    }
+    :write(id, field, file) => return write_field(
+      nodes, setup, step.line_number, first_missed, id, field, file, print, write,
+    )
     :send(sender, receiver) => nodes.send(sender, receiver)
     :crash(id) => nodes.crash(id)
     :restart(id) => nodes.restart(id)
@@ -112,6 +92,36 @@ fn carry_out<E>(
     :sync => nodes.sync()
   }
 
+  none
+}
+
+// Returns the reason if the write is skipped. Where several refusals apply, the first is given.
+fn write_field<E>(
+  nodes: Cluster,
+  setup: Setup,
+  line_number: Int,
+  first_missed: Int?,
+  id: NodeId,
+  field: FieldId,
+  file: FileName?,
+  print: fn(Str),
+  write: fn(FileName?, Export) fails E,
+) -> Text? {
+  title = title_of(id, field, setup)
+  state = nodes.replica_of(id)
+  undisputed = Undisputed(state.fields[field], state.sources[field]) catch found {
+    return "{title} has {found.cell_count} of {setup.grid.cell_count()} cells disputed"
+  }
+
+  if first_missed is some(line) { return "line {line} was skipped, so the map may be wrong" }
+
+  exported = Export(undisputed) catch found {
+    cause = "{title} is beyond 64 bits at {found.cell.x},{found.cell.y}"
+    fail Unwritable { line_number, message: "can't write {file else "the map"}: {cause}" }
+  }
+
+  write(file, exported)
+  if file is some(name) { print("{title}: wrote {name}") }
   none
 }
 
