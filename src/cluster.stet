@@ -4,6 +4,7 @@ import ./network { Envelope, Faults, Network, Percent, happens }
 import ./node { Message, Node }
 import ./rect { Rect }
 import ./replica { Edit, Replica }
+import ./skip { Skip }
 import ./source { Source }
 import ./version { NodeId, Seen }
 
@@ -24,8 +25,6 @@ spec fn keeps_saved(before: [Machine], after: [Machine]) -> Bool {
 
 const max_downtime = 5
 
-pub data NodeDown { id: NodeId }
-
 pub type Cluster {
   machines: List<Machine>,
   rng: Rng,
@@ -44,8 +43,8 @@ pub fn Cluster.new(node_count: Size, grid: Rect, sources: [Source], seed: Int) -
 
 pub fn Cluster.replica_of(self, id: NodeId) -> read Replica { @running(id).replica }
 
-fn Cluster.running(self, id: NodeId) -> edit Node fails NodeDown {
-  if @machines[id].is_up() { @machines[id].node } else { fail NodeDown { id } }
+fn Cluster.running(self, id: NodeId) -> edit Node fails Skip {
+  if @machines[id].is_up() { @machines[id].node } else { fail Skip.node_down(id) }
 }
 
 pub fn Cluster.make(edit self, id: NodeId, change: Edit) {

@@ -14,8 +14,8 @@ test "a node that's down takes no edits, and stays down until it's restarted" {
   cluster.make(0, raise)
   cluster.crash(0)
   for _ in 0..20 { cluster.tick() }
-  expect cluster.make(0, raise) fails NodeDown { id: 0 }
-  expect cluster.send(0, 1) fails NodeDown { id: 0 }
+  expect cluster.make(0, raise) fails :node_down(0)
+  expect cluster.send(0, 1) fails :node_down(0)
   expect cluster.corner(1) == [100]
 
   cluster.restart(0)
@@ -49,7 +49,7 @@ test "a node that's told to crash stays down, even if it was about to restart" {
   cluster.crash_chance = 0
   cluster.crash(0)
   for _ in 0..20 { cluster.tick() }
-  expect cluster.corner(0) fails NodeDown { id: 0 }
+  expect cluster.corner(0) fails :node_down(0)
   expect cluster.crash_count == 1
 }
 
@@ -105,7 +105,7 @@ fn check_through_faults(seed: Size, is_undoing: Bool) {
 
     cluster.tick()
     for id in 0..node_count {
-      seen = cluster.replica_of(id).seen catch NodeDown(_) { continue }
+      seen = cluster.replica_of(id).seen catch :node_down(_) { continue }
       model.knows_just(id, seen)
       if rng.chance(0.45) {
         change = random_edit(edit rng)

@@ -1,9 +1,11 @@
 // Carries out a script on a cluster.
-import ./cluster { Cluster, NodeDown }
-import ./export { Disputed, Export, Undisputed }
+import ./cluster { Cluster }
+import ./export { Export, Undisputed }
+import ./rect { Rect }
 import ./replica { FieldId }
 import ./report
 import ./script { FileName, Script, Setup, Step }
+import ./skip { Skip }
 import ./source { Source }
 import ./version { NodeId }
 
@@ -16,6 +18,13 @@ pub spec fn no_edit_was_skipped() -> Bool {
   Cluster.make never failed and Cluster.undo never failed and Cluster.undo never returned false
 }
 
+type Simulation {
+  setup: read Setup,
+  cluster: Cluster,
+  first_missed: Int? = none,  // the line of the first edit or undo that was skipped
+  outcome: Outcome = :complete,
+}
+
 // Stops at the first map that can't be written.
 pub fn run<E>(
   plan: Script,
@@ -25,116 +34,120 @@ pub fn run<E>(
   write: fn(FileName?, Export) fails E,
 ) -> Outcome {
   setup = plan.setup
-  var nodes = Cluster(setup.nodes.size, setup.grid, sources, seed), outcome = Outcome.complete
+  var cluster = Cluster(setup.nodes.size, setup.grid, sources, seed)
 
   // To stay ready for an undo, a node merges patches twice in its latest edit's area.
-  nodes.allows_undo = plan.steps.any(step => step.command is :undo(_))
+  cluster.allows_undo = plan.steps.any(step => step.command is :undo(_))
 
-  var first_missed: Int? = none  // the line of the first edit or undo that was skipped
+  var simulation = Simulation { setup, cluster }
   for step in plan.steps {
-    invariant first_missed is not none or no_edit_was_skipped()
+    invariant simulation.first_missed is not none or no_edit_was_skipped()
 
-    // A script can't know when a node will crash by chance, or what it will have heard, so these
-    // aren't its mistakes.
-    reason = carry_out(edit nodes, step, setup, first_missed, print, write) catch NodeDown(down) {
-      "{setup.nodes[down.id]} is down"
-    }
-
-    if reason is some(why) {
-      print("skipped line {step.line_number}: {why}")
-      if step.command is :write(_, _, _) { outcome = :skipped_a_write }
-      if step.command is :make(_, _) | :undo(_) and first_missed is none {
-        first_missed = step.line_number
-      }
+    simulation.carry_out(step, print, write) catch Skip(why) {
+      print("skipped line {step.line_number}: {explain(why, setup)}")
     }
   }
 
-  if nodes.network.now > 0 { print(summary(nodes)) }
-  outcome
+  if simulation.cluster.network.now > 0 { print(summary(simulation.cluster)) }
+  simulation.outcome
 }
 
-// Returns the reason if an undo or a write is skipped.
-fn carry_out<E>(
-  edit nodes: Cluster,
+// Fails with a Skip if the line is skipped.
+fn Simulation.carry_out<E>(
+  edit self,
   step: Step,
-  setup: Setup,
-  first_missed: Int?,
   print: fn(Str),
   write: fn(FileName?, Export) fails E,
-) -> Text? {
-  command = step.command
-  match command {
-    :make(id, change) => nodes.make(id, change)
-    :undo(id) => if not nodes.undo(id) { return "{setup.nodes[id]} has no edit that can be undone" }
-    :show(id, field, window) | :pieces(id, field, window) => {
-      title = title_of(id, field, setup)
-      state = nodes.replica_of(id)
-      lines = if command is :show(_, _, _) {
-        report.values(title, state.fields[field], state.sources[field], window)
-      } else {
-        report.pieces(title, state.fields[field], window, setup.nodes)
-      }
-
-      for line in lines { print(line) }
+) {
+  match step.command {
+    :make(id, change) => @cluster.make(id, change) catch why { @skip_edit(step.line_number, why) }
+    :undo(id) => @undo(id) catch why { @skip_edit(step.line_number, why) }
+    :show(id, field, window) => for line in @values(id, field, window) { print(line) }
+    :pieces(id, field, window) => for line in @pieces(id, field, window) { print(line) }
+    :write(id, field, file) => {
+      exported = @export(id, field, file, step.line_number) catch Skip(why) { @skip_write(why) }
+      write(file, exported)
+      if file is some(name) { print("{title_of(id, field, @setup)}: wrote {name}") }
     }
-    :write(id, field, file) => return write_field(
-      nodes, setup, step.line_number, first_missed, id, field, file, print, write,
-    )
-    :send(sender, receiver) => nodes.send(sender, receiver)
-    :crash(id) => nodes.crash(id)
-    :restart(id) => nodes.restart(id)
+    :send(sender, receiver) => @cluster.send(sender, receiver)
+    :crash(id) => @cluster.crash(id)
+    :restart(id) => @cluster.restart(id)
     :faults(faults, crash_chance) => {
-      nodes.network.faults = faults
-      nodes.crash_chance = crash_chance
+      @cluster.network.faults = faults
+      @cluster.crash_chance = crash_chance
     }
-    :split(ids) => nodes.network.cut_off = Set.of(ids)
-    :run(ticks) => for _ in 0..ticks { nodes.tick() }
-    :sync => nodes.sync()
+    :split(ids) => @cluster.network.cut_off = Set.of(ids)
+    :run(ticks) => for _ in 0..ticks { @cluster.tick() }
+    :sync => @cluster.sync()
   }
-
-  none
 }
 
-// Returns the reason if the write is skipped. Where several refusals apply, the first is given.
-fn write_field<E>(
-  nodes: Cluster,
-  setup: Setup,
-  line_number: Int,
-  first_missed: Int?,
+fn Simulation.skip_edit(edit self, line_number: Int, why: Skip) -> never {
+  if @first_missed is none { @first_missed = line_number }
+  fail why
+}
+
+fn Simulation.skip_write(edit self, why: Skip) -> never {
+  @outcome = :skipped_a_write
+  fail why
+}
+
+fn Simulation.undo(edit self, id: NodeId) {
+  if not @cluster.undo(id) { fail Skip.nothing_to_undo(id) }
+}
+
+fn Simulation.values(self, id: NodeId, field: FieldId, window: Rect) -> List<Text> {
+  state = @cluster.replica_of(id)
+  report.values(title_of(id, field, @setup), state.fields[field], state.sources[field], window)
+}
+
+fn Simulation.pieces(self, id: NodeId, field: FieldId, window: Rect) -> List<Text> {
+  state = @cluster.replica_of(id)
+  report.pieces(title_of(id, field, @setup), state.fields[field], window, @setup.nodes)
+}
+
+// A write is refused for the first of these: its node is down, it sees a dispute, an edit was
+// missed, or a value is too large. Only the last stops the run.
+fn Simulation.export(
+  self,
   id: NodeId,
   field: FieldId,
   file: FileName?,
-  print: fn(Str),
-  write: fn(FileName?, Export) fails E,
-) -> Text? {
-  title = title_of(id, field, setup)
-  state = nodes.replica_of(id)
+  line_number: Int,
+) -> Export {
+  state = @cluster.replica_of(id)
   undisputed = Undisputed(state.fields[field], state.sources[field]) catch found {
-    return "{title} has {found.cell_count} of {setup.grid.cell_count()} cells disputed"
+    fail Skip.disputed(id, field, found.cell_count)
   }
 
-  if first_missed is some(line) { return "line {line} was skipped, so the map may be wrong" }
+  if @first_missed is some(missed) { fail Skip.missed_edit(missed) }
 
-  exported = Export(undisputed) catch found {
-    cause = "{title} is beyond 64 bits at {found.cell.x},{found.cell.y}"
+  Export(undisputed) catch found {
+    cause = "{title_of(id, field, @setup)} is beyond 64 bits at {found.cell.x},{found.cell.y}"
     fail Unwritable { line_number, message: "can't write {file else "the map"}: {cause}" }
   }
+}
 
-  write(file, exported)
-  if file is some(name) { print("{title}: wrote {name}") }
-  none
+fn explain(why: Skip, setup: Setup) -> Text {
+  match why {
+    :node_down(id) => "{setup.nodes[id]} is down"
+    :nothing_to_undo(id) => "{setup.nodes[id]} has no edit that can be undone"
+    :disputed(id, field, count) =>
+      "{title_of(id, field, setup)} has {count} of {setup.grid.cell_count()} cells disputed"
+    :missed_edit(line_number) => "line {line_number} was skipped, so the map may be wrong"
+  }
 }
 
 fn title_of(id: NodeId, field: FieldId, setup: Setup) -> Text {
   "{setup.fields[field].name} at {setup.nodes[id]}"
 }
 
-fn summary(nodes: Cluster) -> Text {
-  counts = nodes.network.counts
-  ticks = nodes.network.now.with_noun("tick", "ticks")
+fn summary(cluster: Cluster) -> Text {
+  counts = cluster.network.counts
+  ticks = cluster.network.now.with_noun("tick", "ticks")
   messages = counts.sent.with_noun("message", "messages")
   faults = "{counts.lost.with_commas()} lost, {counts.repeated.with_commas()} repeated"
-  crashes = nodes.crash_count.with_noun("crash", "crashes")
-  state = if nodes.is_in_step() { "in step" } else { "not in step" }
+  crashes = cluster.crash_count.with_noun("crash", "crashes")
+  state = if cluster.is_in_step() { "in step" } else { "not in step" }
   "{ticks}, {messages} ({faults}), {crashes}: the nodes are {state}"
 }
