@@ -1,26 +1,19 @@
 // Runs nodes on the simulated network, a tick at a time, and crashes them. A seed repeats a run.
 import random { Rng }
+import ./machine { Machine }
 import ./network { Envelope, Faults, Network, Percent, happens }
 import ./node { Message, Node }
 import ./rect { Rect }
 import ./replica { Edit, Replica }
 import ./skip { Skip }
 import ./source { Source }
-import ./version { NodeId, Seen }
+import ./version { NodeId }
 
-// A node that crashed by chance has a tick at which it restarts. Others wait to be restarted.
-type Status = up | down(restart_at: Int?)
-
-// A node that's down takes part in nothing. What it hadn't saved is dropped as it restarts.
-type Machine { node: Node, status: Status = :up }
-
-fn Machine.is_up(self) -> Bool { @status is :up }
-
-spec fn Machine.saved(self) -> Seen { @node.storage.saved.seen }
+spec fn saved_by(machine: Machine) -> Replica { machine.contents().storage.saved }
 
 spec fn keeps_saved(before: [Machine], after: [Machine]) -> Bool {
   after.size == before.size
-    and every id, machine in before { after[id].saved().includes(machine.saved()) }
+    and every id, machine in before { saved_by(after[id]).seen.includes(saved_by(machine).seen) }
 }
 
 const max_downtime = 5
@@ -37,20 +30,20 @@ pub type Cluster {
   claim every method except [running] { keeps_saved(old @machines, @machines) }
 
 pub fn Cluster.new(node_count: Size, grid: Rect, sources: [Source], seed: Int) -> Cluster {
-  machines = List.filled_by(node_count, id => Machine { node: Node(Replica(id, grid, sources)) })
+  machines = List.filled_by(node_count, id => Machine(Node(Replica(id, grid, sources))))
   Cluster { machines, rng: random.new(seed) }
 }
 
 pub fn Cluster.replica_of(self, id: NodeId) -> read Replica { @running(id).replica }
 
 fn Cluster.running(self, id: NodeId) -> edit Node fails Skip {
-  if @machines[id].is_up() { @machines[id].node } else { fail Skip.node_down(id) }
+  @machines[id].running() else fail Skip.node_down(id)
 }
 
 pub fn Cluster.make(edit self, id: NodeId, change: Edit) {
   claim succeeds == (old @machines[id]).is_up()
   claim if succeeds {
-    @machines[id].is_up() and @machines[id].node.storage.saved == @machines[id].node.replica
+    @machines[id].is_up() and saved_by(@machines[id]) == @machines[id].contents().replica
   }
 
   @running(id).make(change)
@@ -61,7 +54,7 @@ pub fn Cluster.make(edit self, id: NodeId, change: Edit) {
 pub fn Cluster.undo(edit self, id: NodeId) -> Bool {
   claim succeeds == (old @machines[id]).is_up()
   claim if succeeds and result {
-    @machines[id].is_up() and @machines[id].node.storage.saved == @machines[id].node.replica
+    @machines[id].is_up() and saved_by(@machines[id]) == @machines[id].contents().replica
   } else {
     identical(self, old self)
   }
@@ -77,19 +70,17 @@ pub fn Cluster.send(edit self, sender: NodeId, receiver: NodeId) {
 
 pub fn Cluster.crash(edit self, id: NodeId, restart_at: Int? = none) {
   if @machines[id].is_up() { @crash_count += 1 }
-  @machines[id].status = :down(restart_at)
+  @machines[id].crash(restart_at)
 }
 
 pub fn Cluster.restart(edit self, id: NodeId) {
   // A node that was down comes back with just what it had saved.
   claim @machines[id].is_up()
   claim if not (old @machines[id]).is_up() {
-    @machines[id].node.replica == old @machines[id].node.storage.saved
+    @machines[id].contents().replica == saved_by(old @machines[id])
   }
 
-  if @machines[id].is_up() { return }
-  @machines[id].node.restart()
-  @machines[id].status = :up
+  @machines[id].restart()
 }
 
 pub fn Cluster.tick(edit self) {
@@ -102,8 +93,12 @@ pub fn Cluster.tick(edit self) {
 }
 
 fn Cluster.deliver(edit self, take envelope: Envelope<Message>) {
+  // A node that's down hears nothing, and gives no answer.
+  claim (old @machines[envelope.receiver]).is_up() or identical(self, old self)
+
   Envelope { sender, receiver, message } = take envelope
-  if @machines[receiver].is_up() and @machines[receiver].node.receive(message) is some(reply) {
+  edit node = @machines[receiver].running() else return
+  if node.receive(message) is some(reply) {
     @network.send(Envelope { sender: receiver, receiver: sender, message: reply }, edit @rng)
   }
 }
@@ -119,17 +114,21 @@ fn Cluster.crash_or_recover(edit self, id: NodeId) {
 }
 
 fn Cluster.ask_a_peer(edit self, id: NodeId) {
+  // A node that's down neither saves nor asks.
+  claim (old @machines[id]).is_up() or identical(self, old self)
+
   node_count = @machines.size
-  edit machine = @machines[id]
-  if machine.is_up() and machine.node.tick(@network.now, node_count) is some(peer) {
-    @network.send(Envelope { sender: id, receiver: peer, message: machine.node.ask() }, edit @rng)
+  edit node = @machines[id].running() else return
+  if node.tick(@network.now, node_count) is some(peer) {
+    @network.send(Envelope { sender: id, receiver: peer, message: node.ask() }, edit @rng)
   }
 }
 
 // Says whether every node is up, and has seen the same edits.
 pub fn Cluster.is_in_step(self) -> Bool {
-  first = @machines.first() else return true
-  @machines.all(each => each.is_up() and each.node.replica.seen == first.node.replica.seen)
+  if @machines.is_empty() { return true }
+  first = @machines[0].running() else return false
+  @machines.all(each => each.running() is some(node) and node.replica.seen == first.replica.seen)
 }
 
 // Restarts every node, ends any split, and runs without faults until every node has saved every
@@ -144,5 +143,8 @@ pub fn Cluster.sync(edit self) {
   @network.faults = faults
   @crash_chance = crash_chance
 
-  for edit machine in @machines { machine.node.save() }
+  for edit machine in @machines {
+    edit node = machine.running() else panic("nodes that are in step are up")
+    node.save()
+  }
 }
