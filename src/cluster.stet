@@ -23,15 +23,23 @@ pub type Cluster {
   rng: Rng,
   pub network: Network<Message> = Network(),
   pub crash_chance: Percent = 0,  // for each node in each tick
-  pub allows_undo: Bool = true,
+  will_never_undo: Bool,
   pub readonly crash_count: Size = 0,
 }
   // Whatever happens to a node, it never forgets an edit that it has saved.
   claim every method except [running] { keeps_saved(old @machines, @machines) }
 
-pub fn Cluster.new(node_count: Size, grid: Rect, sources: [Source], seed: Int) -> Cluster {
+// `will_never_undo` is the caller's promise not to call `undo`. It makes the same run faster, since
+// a node that stays ready for an undo merges patches twice in its latest edit's area.
+pub fn Cluster.new(
+  node_count: Size,
+  grid: Rect,
+  sources: [Source],
+  seed: Int,
+  will_never_undo: Bool = false,
+) -> Cluster {
   machines = List.filled_by(node_count, id => Machine(Node(Replica(id, grid, sources))))
-  Cluster { machines, rng: random.new(seed) }
+  Cluster { machines, rng: random.new(seed), will_never_undo }
 }
 
 pub fn Cluster.replica_of(self, id: NodeId) -> read Replica { @running(id).replica }
@@ -47,7 +55,7 @@ pub fn Cluster.make(edit self, id: NodeId, change: Edit) {
   }
 
   @running(id).make(change)
-  if not @allows_undo { @running(id).give_up_undo() }
+  if @will_never_undo { @running(id).drop_way_back() }
 }
 
 // Returns false if the node has no edit that can be undone.

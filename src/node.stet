@@ -165,7 +165,9 @@ pub fn Node.undo(edit self) -> Bool {
   true
 }
 
-pub fn Node.give_up_undo(edit self) {
+// Only saves time, and is for a caller who knows that no undo is coming. While a node has a way
+// back, `receive` merges each patch into that as well as into the replica.
+pub fn Node.drop_way_back(edit self) {
   claim @way_back is none and @replica == old @replica and @storage.saved == old @storage.saved
 
   @way_back = none

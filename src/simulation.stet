@@ -34,10 +34,8 @@ pub fn run<E>(
   write: fn(FileName?, Export) fails E,
 ) -> Outcome {
   setup = plan.setup
-  var cluster = Cluster(setup.nodes.size, setup.grid, sources, seed)
-
-  // To stay ready for an undo, a node merges patches twice in its latest edit's area.
-  cluster.allows_undo = plan.steps.any(step => step.command is :undo(_))
+  will_never_undo = not plan.steps.any(step => step.command is :undo(_))
+  cluster = Cluster(setup.nodes.size, setup.grid, sources, seed, will_never_undo)
 
   var simulation = Simulation { setup, cluster }
   for step in plan.steps {
