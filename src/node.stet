@@ -89,6 +89,18 @@ fn Storage.save(edit self, state: Replica, take unsaved: List<Record>?) {
   self = Storage(state)
 }
 
+// Saves a node's own edit or undo, after the patches that it had merged and not yet saved.
+fn Storage.save_with(edit self, state: Replica, edit unsaved: List<Record>?, take latest: Record) {
+  proved require if unsaved is some(records) {
+    replayed(@checkpoint, @journal + records + [latest]) == state
+  }
+
+  claim @saved == state and unsaved is some([])
+
+  if edit unsaved is some(records) { records.push(latest) }
+  @save(state, replace(edit unsaved, []))
+}
+
 // Replays the journal, and keeps the result as the new checkpoint.
 fn Storage.recover(edit self) -> Replica {
   claim result == old @saved and @saved == old @saved and @journal.is_empty()
@@ -146,8 +158,7 @@ pub fn Node.make(edit self, change: Edit) {
   claim after_record(old @replica, :made(change)) == @replica and @storage.saved == @replica
 
   @way_back = @replica.make(change)
-  if edit @unsaved is some(records) { records.push(:made(change)) }
-  @storage.save(@replica, replace(edit @unsaved, []))
+  @storage.save_with(@replica, edit @unsaved, :made(change))
 }
 
 // Takes back the latest edit. Returns false if there's none that can be.
@@ -160,8 +171,7 @@ pub fn Node.undo(edit self) -> Bool {
 
   undo = @way_back.take() else return false
   @replica.take_back(undo)
-  if edit @unsaved is some(records) { records.push(:undone(undo)) }
-  @storage.save(@replica, replace(edit @unsaved, []))
+  @storage.save_with(@replica, edit @unsaved, :undone(undo))
   true
 }
 
