@@ -6,47 +6,36 @@ const ridge_output: Str = embed "../examples/ridge.out"
 const coast: Str = embed "../examples/coast.txt"
 const coast_map: Str = embed "../examples/coast.asc"
 const coast_output: Str = embed "../examples/coast.out"
-const header = "grid 3x1\nnodes ann bob\nfield height 0\n"
 
 const terrain_header = "ncols 4\nnrows 3\nxllcorner 10.5\nyllcorner -3.25\ncellsize 0.250\n"
-const terrain: Text = terrain_header + "10 20 30 40\n50 75 70 90\n-3 0 5 6\n"
+const terrain_map: Text = terrain_header + "10 20 30 40\n50 75 70 90\n-3 0 5 6\n"
+const shore_map = "ncols 3\nnrows 2\nNODATA_value -9999\n-9999 20 30\n75 70 90\n"
+
+// The first three lines of a script.
+const lowland = "grid 3x1\nnodes ann bob\nfield height 0\n"
+const plateau = "grid 3x1\nnodes ann bob\nfield height 100\n"
+const two_cells = "grid 2x1\nnodes ann bob\nfield h 1\n"
+const terrain = "grid 4x3\nnodes ann bob\nfield height from terrain.asc\n"
+const shore = "grid 3x2\nnodes ann bob\nfield height from shore.asc\n"
 
 fn with_tool(scene: fn()) {
   scenarios.run(
     main,
     autostart: false,
-    files: [("ridge.txt", ridge), ("terrain.asc", terrain)],
+    files: [("terrain.asc", terrain_map), ("shore.asc", shore_map)],
     scene,
   )
 }
 
-fn run_lines(lines: [Str]) -> CommandResult {
-  run_command("run -", input: header + lines.join("\n"))
-}
-
 fn text_of(lines: [Str]) -> Text { lines.join("\n") + "\n" }
 
-fn run_on_terrain(lines: [Str]) -> CommandResult {
-  run_command(
-    "run -",
-    input: "grid 4x3\nnodes ann bob\nfield height from terrain.asc\n" + lines.join("\n"),
-  )
-}
-
-fn run_on_shore(lines: [Str]) -> CommandResult {
-  write_file("in.asc", "ncols 3\nnrows 2\nNODATA_value -9999\n-9999 20 30\n75 70 90\n")
-  run_command(
-    "run -",
-    input: "grid 3x2\nnodes ann bob\nfield height from in.asc\n" + text_of(lines),
-  )
-}
-
-fn run_on_plateau(lines: [Str]) -> CommandResult {
-  run_command("run -", input: "grid 3x1\nnodes ann bob\nfield height 100\n" + text_of(lines))
+fn run_on(setup: Str, lines: [Str]) -> CommandResult {
+  run_command("run -", input: setup + text_of(lines))
 }
 
 test "the example prints its fields and disputes" with scenarios {
   with_tool(() => {
+    write_file("ridge.txt", ridge)
     expect run_command("run ridge.txt") == CommandResult { stdout: ridge_output }
   })
 }
@@ -63,7 +52,7 @@ test "the other example goes from file to file" with scenarios {
 
 test "an edit waits behind a split until it heals" with scenarios {
   with_tool(() => {
-    outcome = run_lines([
+    outcome = run_on(lowland, [
       "split ann",
       "ann: set height 1,0 1x1 7",
       "run 5",
@@ -84,7 +73,7 @@ test "an edit waits behind a split until it heals" with scenarios {
 
 test "a line for a node that's down is skipped, and says so" with scenarios {
   with_tool(() => {
-    outcome = run_lines([
+    outcome = run_on(lowland, [
       "ann: crash",
       "ann: add height 0,0 1x1 1",
       "ann: restart",
@@ -104,13 +93,13 @@ test "a line for a node that's down is skipped, and says so" with scenarios {
 test "the nodes aren't in step while one is down or lacks an edit" with scenarios {
   cause = each("bob: crash", "ann: add height 0,0 1x1 0")
   with_tool(() => {
-    expect run_lines(["run 1", cause]).stdout.ends_with(": the nodes are not in step\n")
+    expect run_on(lowland, ["run 1", cause]).stdout.ends_with(": the nodes are not in step\n")
   })
 }
 
 test "each field is edited and shown by its own name" with scenarios {
   with_tool(() => {
-    outcome = run_lines([
+    outcome = run_on(lowland, [
       "field cover 4",
       "ann: set cover 0,0 1x1 9",
       "ann: show cover",
@@ -127,7 +116,7 @@ test "each field is edited and shown by its own name" with scenarios {
 
 test "nothing is run if the script has a mistake, or can't be read" with scenarios {
   with_tool(() => {
-    expect run_lines(["ann: show height", "cy: crash"])
+    expect run_on(lowland, ["ann: show height", "cy: crash"])
       == CommandResult { exit_code: 1, stderr: "gridpatch: line 5: no node is named cy\n" }
     expect run_command("run x")
       == CommandResult { exit_code: 2, stderr: "gridpatch: \"x\": no such file or folder\n" }
@@ -151,7 +140,7 @@ test "an option that's out of range is refused" with scenarios {
 
 test "each cell of a map is drawn and disputed by its own number" with scenarios {
   with_tool(() => {
-    outcome = run_on_terrain([
+    outcome = run_on(terrain, [
       "field before from terrain.asc",
       "ann: add height 0,0 4x2 5",
       "bob: set height 0,1 4x1 80",
@@ -181,11 +170,11 @@ test "nothing is run if a map is bad, or can't be read" with scenarios {
         stderr: "gridpatch: terrain.asc: line 1: expected ncols 3, as in the script's grid, not 4\n",
       }
 
-    expect run_on_terrain(["field cover from x", "ann: show height"])
+    expect run_on(terrain, ["field cover from x", "ann: show height"])
       == CommandResult { exit_code: 2, stderr: "gridpatch: \"x\": no such file or folder\n" }
 
-    write_file("terrain.asc", terrain.replace("75", "75.5"))
-    expect run_on_terrain(["ann: show height"]) == CommandResult {
+    write_file("terrain.asc", terrain_map.replace("75", "75.5"))
+    expect run_on(terrain, ["ann: show height"]) == CommandResult {
       exit_code: 1,
       stderr: "gridpatch: terrain.asc: line 7: expected a 64-bit whole number, not 75.5\n",
     }
@@ -194,7 +183,7 @@ test "nothing is run if a map is bad, or can't be read" with scenarios {
 
 test "a corrected map is written, and a later run starts from it" with scenarios {
   with_tool(() => {
-    outcome = run_on_terrain([
+    outcome = run_on(terrain, [
       "bob: pieces height",
       "ann: add height 0,0 4x3 5",
       "bob: add height 2,0 2x3 -10",
@@ -252,7 +241,7 @@ test "a corrected map is written, and a later run starts from it" with scenarios
 
 test "a map is written only once all of its disputes are settled" with scenarios {
   with_tool(() => {
-    outcome = run_on_terrain([
+    outcome = run_on(terrain, [
       "ann: add height 0,0 4x2 5",
       "bob: set height 0,0 4x2 80",
       "ann: send bob",
@@ -370,7 +359,7 @@ test "writing over the source changes nothing in the run, and isn't a node's sav
 
 test "a file that can't be written stops the run" with scenarios {
   with_tool(() => {
-    outcome = run_on_terrain([
+    outcome = run_on(terrain, [
       "ann: pieces height",
       "ann: write height missing/out.asc",
       "ann: show height",
@@ -384,7 +373,7 @@ test "a file that can't be written stops the run" with scenarios {
 test "a skipped write leaves the file alone, and only the writer's own disputes count"
     with scenarios {
   with_tool(() => {
-    outcome = run_on_terrain([
+    outcome = run_on(terrain, [
       "ann: add height 0,0 1x1 5",
       "bob: set height 0,0 1x1 0",
       "bob: send ann",
@@ -399,15 +388,15 @@ test "a skipped write leaves the file alone, and only the writer's own disputes 
       ]),
     }
 
-    expect read_file("terrain.asc") == terrain
-    expect read_file("out.asc") == terrain.replace("10 20", "0 20")
+    expect read_file("terrain.asc") == terrain_map
+    expect read_file("out.asc") == terrain_map.replace("10 20", "0 20")
   })
 }
 
 test "a value that couldn't be read back stops the run, and nothing is written" with scenarios {
   with_tool(() => {
     for (file, name) in [("terrain.asc", "terrain.asc"), ("-", "the map")] {
-      outcome = run_on_terrain([
+      outcome = run_on(terrain, [
         "ann: add height 3,2 1x1 9223372036854775807",
         "ann: write height {file}",
         "ann: show height",
@@ -416,7 +405,7 @@ test "a value that couldn't be read back stops the run, and nothing is written" 
       expect outcome == CommandResult { exit_code: 2, stderr }
     }
 
-    expect read_file("terrain.asc") == terrain
+    expect read_file("terrain.asc") == terrain_map
   })
 }
 
@@ -429,7 +418,7 @@ test "whatever fails, a file is replaced whole or not at all" with scenarios {
 
 test "an undo gives cells their numbers and holes back, and leaves no cut" with scenarios {
   with_tool(() => {
-    outcome = run_on_shore([
+    outcome = run_on(shore, [
       "ann: set height 0,0 2x2 0",
       "ann: write height -",
       "ann: undo",
@@ -457,7 +446,7 @@ test "an undo gives cells their numbers and holes back, and leaves no cut" with 
 
 test "undo goes back one step, and its edit's time isn't used again" with scenarios {
   with_tool(() => {
-    outcome = run_on_plateau([
+    outcome = run_on(plateau, [
       "ann: add height 0,0 2x1 5",
       "ann: add height 1,0 2x1 500",
       "ann: undo",
@@ -487,7 +476,7 @@ test "undo goes back one step, and its edit's time isn't used again" with scenar
 
 test "undoing a pick brings the dispute back" with scenarios {
   with_tool(() => {
-    outcome = run_on_shore([
+    outcome = run_on(shore, [
       "ann: add height 0,0 3x2 5",
       "bob: set height 0,1 3x1 80",
       "bob: send ann",
@@ -522,7 +511,7 @@ test "undoing a pick brings the dispute back" with scenarios {
 
 test "an edit that was undone clashes with nothing" with scenarios {
   with_tool(() => {
-    outcome = run_on_shore([
+    outcome = run_on(shore, [
       "ann: set height 1,0 2x2 0",
       "ann: undo",
       "bob: add height 0,0 3x2 5",
@@ -545,7 +534,7 @@ test "an edit that was undone clashes with nothing" with scenarios {
 
 test "an undo lasts through a crash, but an edit from before one can't be undone" with scenarios {
   with_tool(() => {
-    outcome = run_on_plateau([
+    outcome = run_on(plateau, [
       "ann: set height 0,0 2x1 7",
       "ann: undo",
       "ann: crash",
@@ -574,7 +563,7 @@ test "an undo lasts through a crash, but an edit from before one can't be undone
 test "undo takes a node's own latest edit, in any field, even if it changed no cell"
     with scenarios {
   with_tool(() => {
-    outcome = run_on_plateau([
+    outcome = run_on(plateau, [
       "field cover 1",
       "ann: add height 0,0 1x1 5",
       "ann: set cover 0,0 3x1 4",
@@ -603,7 +592,7 @@ test "undo takes a node's own latest edit, in any field, even if it changed no c
 
 test "a word after undo is a mistake" with scenarios {
   with_tool(() => {
-    outcome = run_on_plateau(["ann: show height", "ann: undo height"])
+    outcome = run_on(plateau, ["ann: show height", "ann: undo height"])
     expect outcome
       == CommandResult { exit_code: 1, stderr: "gridpatch: line 5: expected nothing after undo\n" }
   })
@@ -611,7 +600,7 @@ test "a word after undo is a mistake" with scenarios {
 
 test "an edit that has been sent stays, so the nodes still agree" with scenarios {
   with_tool(() => {
-    outcome = run_on_plateau([
+    outcome = run_on(plateau, [
       "ann: set height 0,0 1x1 7",
       "ann: send bob",
       "ann: undo",
@@ -642,7 +631,7 @@ test "an edit can still be undone after lines that didn't send it" with scenario
     "ann: restart",
   )
   with_tool(() => {
-    outcome = run_on_plateau([
+    outcome = run_on(plateau, [
       "ann: set height 0,0 1x1 7",
       between,
       "ann: undo",
@@ -655,9 +644,9 @@ test "an edit can still be undone after lines that didn't send it" with scenario
 
 test "an undo leaves a written file as it is" with scenarios {
   with_tool(() => {
-    expect run_on_terrain(["ann: set height 0,0 1x1 0", "ann: write height out.asc", "ann: undo"])
+    expect run_on(terrain, ["ann: set height 0,0 1x1 0", "ann: write height out.asc", "ann: undo"])
       == CommandResult { stdout: "height at ann: wrote out.asc\n" }
-    expect read_file("out.asc") == terrain.replace("10 20", "0 20")
+    expect read_file("out.asc") == terrain_map.replace("10 20", "0 20")
   })
 }
 
@@ -689,13 +678,9 @@ test "a slip isn't written after its undo was skipped" with scenarios {
   })
 }
 
-fn run_on_two_cells(lines: [Str]) -> CommandResult {
-  run_command("run -", input: "grid 2x1\nnodes ann bob\nfield h 1\n" + text_of(lines))
-}
-
 test "a map isn't written without an edit that was skipped" with scenarios {
   with_tool(() => {
-    outcome = run_on_two_cells([
+    outcome = run_on(two_cells, [
       "faults crash=100",
       "run 1",
       "ann: set h 0,0 1x1 5",
@@ -716,7 +701,7 @@ test "a map isn't written without an edit that was skipped" with scenarios {
 test "a write names the first skipped edit, unless its writer is down or sees a dispute"
     with scenarios {
   with_tool(() => {
-    outcome = run_on_two_cells([
+    outcome = run_on(two_cells, [
       "field cover 7",
       "ann: write cover -",
       "ann: set h 0,0 1x1 5",
@@ -751,7 +736,7 @@ test "a write names the first skipped edit, unless its writer is down or sees a 
 test "other skipped lines stop no write, and nor does a settle that changed no cell"
     with scenarios {
   with_tool(() => {
-    outcome = run_on_two_cells([
+    outcome = run_on(two_cells, [
       "bob: crash",
       "bob: show h",
       "bob: pieces h",
@@ -775,7 +760,7 @@ test "other skipped lines stop no write, and nor does a settle that changed no c
 
 test "after a skipped edit, a value beyond 64 bits doesn't stop the run" with scenarios {
   with_tool(() => {
-    outcome = run_on_two_cells([
+    outcome = run_on(two_cells, [
       "ann: add h 0,0 1x1 9223372036854775807",
       "bob: undo",
       "ann: write h -",
@@ -795,7 +780,7 @@ test "after a skipped edit, a value beyond 64 bits doesn't stop the run" with sc
 test "two names that aren't UTF-8 are refused, and don't become one" with scenarios {
   with_tool(() => {
     latin_1 = concat([
-      header,
+      lowland,
       "ann: write height h",
       [0xf6],
       "he.asc\nann: write height h",
@@ -818,7 +803,7 @@ test "nothing is run if a file's name is already damaged" with scenarios {
   )
   with_tool(() => {
     stderr = "gridpatch: line 5: file names must be UTF-8, with no U+FFFD, unlike {name}\n"
-    expect run_on_two_cells(["{lines} {name}"]) == CommandResult { exit_code: 1, stderr }
+    expect run_on(two_cells, ["{lines} {name}"]) == CommandResult { exit_code: 1, stderr }
     expect read_file("first.asc") is none
   })
 }
@@ -856,8 +841,8 @@ test "a file's name is used exactly as it's given, or the script is refused" (pa
     with scenarios {
   name = concat(["map", parts.flat_map(part => part.spelling())])
   with_tool(() => {
-    writing = run_command("run -", input: concat([header, "ann: write height ", name, "#why"]))
-    reading = run_command("run -", input: concat([header, "field again from ", name]))
+    writing = run_command("run -", input: concat([lowland, "ann: write height ", name, "#why"]))
+    reading = run_command("run -", input: concat([lowland, "field again from ", name]))
     if name.utf8() is some(text) and not text.contains("\u{fffd}") {
       expect writing == CommandResult { stdout: "height at ann: wrote {text}\n" }
       expect read_file(text) is not none and reading == CommandResult {}
