@@ -1,3 +1,4 @@
+import ./clashes { after_clash }
 import ./replica { Edit, Replica }
 import ./small_grid { area_at, map_of }
 
@@ -39,13 +40,7 @@ test "a window is drawn up to 40 cells each way" {
 
 test "a dispute lists all of its values, however many there are" {
   grid = area_at(0, 0, 1, 1)
-  var ann = Replica(0, grid, [:flat(100)])
-  for id in 1..=3 {
-    var peer = Replica(id, grid, [:flat(100)])
-    _ = peer.make(Edit { field: 0, area: grid, action: :set(10 - id) })
-    expect ann.merge(peer.patch_for(version.Seen()) else panic("the peer has news")) == :merged
-  }
-
+  ann = after_clash(grid, :flat(100), [:set(9), :set(8), :set(7)])
   expect values("height", ann.fields[0], :flat(100), grid)
     == ["height, 0,0 1x1: 1 of 1 cells disputed", "  9*", "  disputed 0,0 1x1: 9 or 8 or 7"]
 }
