@@ -137,7 +137,9 @@ test "nodes that edit at once match the model through faults and crashes, and en
   check_through_faults(each(0..24), false)
 }
 
-test "so do nodes that also undo" { check_through_faults(each(0..24), true) }
+test "nodes that edit and undo match the model through faults and crashes, and end up equal" {
+  check_through_faults(each(0..24), true)
+}
 
 test "an edit can be undone once, until another node has it or its author crashes" {
   var cluster = Cluster(3, grid, sources(), 1), model = Model(3), rng = random.new(each(0..20))

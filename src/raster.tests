@@ -44,7 +44,7 @@ test "a bad map is refused, with its line if it has one" {
   expect complaint(file) == message
 }
 
-test "so is one that goes wrong after its sizes" {
+test "a map that goes wrong after its sizes is refused, with its line if it has one" {
   (rest, message) = each(
     ("NODATA_value -9.5\n", "3: expected a 64-bit whole number, not -9.5"),
     ("NODATA_value 1\nnodata_value 2\n", "4: NODATA_value is already 1"),

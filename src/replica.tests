@@ -120,7 +120,7 @@ test "every cell matches a model that tracks it alone" (steps: List<Step>) {
   check_against_model(steps)
 }
 
-test "so it does in long runs that are full of clashes" {
+test "every cell matches the model in long runs that are full of clashes" {
   var rng = random.new(each(0..40))
   check_against_model(List.filled_by(225, _ => {
     match rng.below(3) {

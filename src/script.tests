@@ -43,7 +43,7 @@ test "a mistake in the first lines is named" {
   expect complaint(header + "field cover 2") == "5: cover is named twice"
 }
 
-test "so is one in a command" {
+test "a mistake in a command is named" {
   (line, message) = each(
     ("cy: crash", "no node is named cy"),
     ("ann: show soil", "no field is named soil"),

@@ -42,7 +42,7 @@ test "pieces match a plain grid, and stay joined" (strokes: List<(Corners, Brush
   check_against_plain_grid(grid, strokes.map(((corners, brush)) => (corners.area(), brush)))
 }
 
-test "so they do after many strokes on a larger grid" {
+test "pieces match a plain grid, and stay joined, after many strokes on a larger grid" {
   var rng = random.new(each(0..5))
   strokes = List.filled_by(100, _ => {
     area = area_at(rng.below(16), rng.below(16), rng.between(1, 8), rng.between(1, 8))
