@@ -74,3 +74,62 @@ test "holes stay through adjustments, and can clash and be filled" with scenario
     ])
   })
 }
+
+test "a pick passes over cells with too few values, and can clash with a settle" with scenarios {
+  with_tool(() => {
+    outcome = run_on("grid 3x1\nnodes ann bob cy\nfield h 100\n", [
+      "ann: set h 0,0 3x1 10",
+      "bob: set h 0,0 2x1 20",
+      "cy: set h 0,0 1x1 30",
+      "bob: send ann",
+      "cy: send ann",
+      "ann: add h 0,0 3x1 1",
+      "ann: show h",
+      "ann: send bob",
+      "ann: pick h 0,0 3x1 3",
+      "ann: show h",
+      "bob: settle h 0,0 1x1 7",
+      "bob: send ann",
+      "ann: show h",
+    ])
+    expect outcome.exit_code == 0
+    expect outcome.stdout == text_of([
+      "h at ann, 0,0 3x1: 2 of 3 cells disputed",
+      "  11* 11* 11",
+      "  disputed 0,0 1x1: 11 or 21 or 31",
+      "  disputed 1,0 1x1: 11 or 21",
+      "h at ann, 0,0 3x1: 1 of 3 cells disputed",
+      "  31  11* 11",
+      "  disputed 1,0 1x1: 11 or 21",
+      "h at ann, 0,0 3x1: 2 of 3 cells disputed",
+      "  31* 11* 11",
+      "  disputed 0,0 1x1: 31 or 7",
+      "  disputed 1,0 1x1: 11 or 21",
+    ])
+  })
+}
+
+test "if two people make the same pick and each adds 5, the 5 counts once" with scenarios {
+  with_tool(() => {
+    outcome = run_on("grid 1x1\nnodes ann bob\nfield h 100\n", [
+      "ann: set h 0,0 1x1 50",
+      "bob: set h 0,0 1x1 60",
+      "ann: send bob",
+      "bob: send ann",
+      "ann: pick h 0,0 1x1 1",
+      "bob: pick h 0,0 1x1 1",
+      "ann: add h 0,0 1x1 5",
+      "bob: add h 0,0 1x1 5",
+      "bob: send ann",
+      "ann: show h",
+      "ann: pieces h",
+    ])
+    expect outcome.exit_code == 0
+    expect outcome.stdout == text_of([
+      "h at ann, 0,0 1x1: 0 of 1 cells disputed",
+      "  55",
+      "h at ann, 0,0 1x1: 1 piece",
+      "  0,0 1x1: 50 (ann@2) +5 (ann@3) or 50 (bob@2) +5 (bob@3)",
+    ])
+  })
+}

@@ -1,6 +1,6 @@
 // The names that a script may give its files.
 import server/scenarios { CommandResult, read_file, run_command, write_file }
-import ./harness { lowland, run_on, two_cells, with_tool }
+import ./harness { lowland, run_on, text_of, two_cells, with_tool }
 
 test "two names that aren't UTF-8 are refused, and don't become one" with scenarios {
   with_tool(() => {
@@ -46,6 +46,32 @@ test "other names work, and so do any bytes in a comment or a map's header" with
     ])
     expect run_command("run -", input) == CommandResult { stdout: "h at cy: wrote höhe.asc\n" }
     expect scenarios.read_file_bytes("höhe.asc") == map
+  })
+}
+
+test "a # ends a file's name, and what's written there has holes by NODATA_value alone"
+    with scenarios {
+  with_tool(() => {
+    header = "ncols 3\nnrows 1\nNODATA -9999\nNODATA_value 0\n"
+    write_file("in.asc", header + "-9999 0 2")
+    writing = run_on("grid 3x1\nnodes ann\nfield h from in.asc\n", [
+      "ann: add h 0,0 3x1 -2",
+      "ann: write h out#2.asc",
+      "ann: add h 0,0 3x1 5",
+      "ann: show h",
+    ])
+    expect writing == CommandResult {
+      stdout: text_of([
+        "h at ann: wrote out",
+        "h at ann, 0,0 3x1: 0 of 3 cells disputed",
+        "  -9996      0      5",
+      ]),
+    }
+
+    // The last cell was adjusted onto the NODATA_value, so it reads back as a hole.
+    reading =
+      run_on("grid 3x1\nnodes ann\nfield h from out\n", ["ann: add h 0,0 3x1 5", "ann: write h -"])
+    expect reading == CommandResult { stdout: header + "-9996 0 0\n" }
   })
 }
 

@@ -1,6 +1,6 @@
 // Reading and writing maps.
 import server/scenarios { CommandResult, check_all_or_nothing, read_file, run_command, write_file }
-import ./harness { run_on, terrain, terrain_map, text_of, with_tool }
+import ./harness { run_on, terrain, terrain_map, text_of, two_cells, with_tool }
 
 test "nothing is run if a map is bad, or can't be read" with scenarios {
   with_tool(() => {
@@ -156,5 +156,37 @@ test "whatever fails, a file is replaced whole or not at all" with scenarios {
   with_tool(() => {
     write_file("job.txt", "grid 4x3\nnodes ann\nfield height 7\nann: write height terrain.asc")
     check_all_or_nothing("run job.txt")
+  })
+}
+
+test "after any tick, the summary follows a printed map" with scenarios {
+  with_tool(() => {
+    outcome =
+      run_on(two_cells, ["ann: add h 0,0 1x1 4", "sync", "bob: write h -", "ann: add h 1,0 1x1 0"])
+    expect outcome.exit_code == 0
+    expect outcome.stdout == text_of([
+      "ncols 2",
+      "nrows 1",
+      "xllcorner 0",
+      "yllcorner 0",
+      "cellsize 1",
+      "5 1",
+      "3 ticks, 8 messages (0 lost, 0 repeated), 0 crashes: the nodes are not in step",
+    ])
+  })
+}
+
+test "a value beyond 64 bits can be shown, but no file is made of it" with scenarios {
+  with_tool(() => {
+    outcome = run_on("grid 2x1\nnodes ann\nfield h 1\n", [
+      "ann: add h 1,0 1x1 9223372036854775807",
+      "ann: show h 1,0 1x1",
+      "ann: write h big.asc",
+      "ann: show h",
+    ])
+    expect outcome.exit_code == 2
+    expect outcome.stdout
+      == text_of(["h at ann, 1,0 1x1: 0 of 1 cells disputed", "  9223372036854775808"])
+    expect outcome.stderr.contains("64 bits") and read_file("big.asc") is none
   })
 }

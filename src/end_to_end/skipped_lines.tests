@@ -212,3 +212,21 @@ test "after a skipped edit, a value beyond 64 bits doesn't stop the run" with sc
     }
   })
 }
+
+test "a value beyond 64 bits can still be shown after its write is skipped" with scenarios {
+  with_tool(() => {
+    outcome = run_on("grid 1x1\nnodes ann bob\nfield h 1\n", [
+      "ann: add h 0,0 1x1 9223372036854775807",
+      "bob: undo",
+      "ann: write h -",
+      "ann: show h",
+    ])
+    expect outcome.exit_code == 3
+    expect outcome.stdout == text_of([
+      "skipped line 5: bob has no edit that can be undone",
+      "skipped line 6: line 5 was skipped, so the map may be wrong",
+      "h at ann, 0,0 1x1: 0 of 1 cells disputed",
+      "  9223372036854775808",
+    ])
+  })
+}
