@@ -7,11 +7,11 @@ import ./history { Action, Head, History }
 import ./log_undo { is_not_built_on, without }
 import ./log_values { added_after, explains, explains_every_head, has_no_clash, stands }
 import ./node { Node }
+import ./piece { coverage, holds }
 import ./pooling { Adjustment }
 import ./rect { Cell, Rect }
 import ./replica { Edit, FieldId, Replica, Undo }
 import ./source { Source }
-import ./tiling { coverage, holds }
 import ./version { NodeId, Seen, Stamp }
 
 // The cell that's tracked alone.

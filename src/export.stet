@@ -1,8 +1,9 @@
 // Turns a field into a map, unless that would hide a dispute or couldn't be read back.
 import ./history { History }
+import ./piece { coverage, holds }
 import ./rect { Cell, Rect }
 import ./source { Region, Source, is_disputed }
-import ./tiling { Tiling, coverage, holds }
+import ./tiling { Tiling }
 
 // A field with just one value in each cell.
 pub type Undisputed { start: Source, grid: Rect, regions: List<Region> }

@@ -1,9 +1,11 @@
 // One node's copy of the fields, and the patches that bring another copy up to date.
+import ./cutting
 import ./form { no_map }
 import ./history { Action, History }
+import ./piece { Piece, can_restore, coverage, holds }
 import ./rect { Cell, Rect }
 import ./source { Source }
-import ./tiling { Piece, Tiling, can_restore, coverage, holds }
+import ./tiling { Tiling }
 import ./version { NodeId, Seen, Stamp }
 
 // A field's position in the list of all fields.
@@ -244,7 +246,7 @@ pub fn Replica.merge(edit self, patch: Patch) -> Receipt {
 // Keeps an undo up to date with a patch that its replica has merged, so that it takes back nobody
 // else's edit. The sender mustn't have seen the edit.
 pub fn Undo.merge(edit self, patch: Patch, we_saw: Seen) {
-  tiling.overlay_part(
+  cutting.overlay_part(
     edit @pieces,
     patch.fields[@field],
     (ours, theirs) => history.merged(ours, we_saw, theirs, patch.seen),

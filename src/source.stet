@@ -1,9 +1,12 @@
 // What a field's cells start from, and the values that its pieces come to on top of that.
+import ./cutting
 import ./form { Form, Ground, first_of_each, is_untied, no_map }
 import ./history { History }
+import ./piece { Piece, coverage, holds }
 import ./raster { Raster }
 import ./rect { Cell, Rect }
-import ./tiling { Piece, Tiling, coverage, holds }
+import ./rejoining { tidied }
+import ./tiling { Tiling }
 
 // A map never changes, so every node and checkpoint shares one copy, and no patch carries it.
 pub type Source = flat(Int) | map(Frozen<Raster>)
@@ -73,7 +76,7 @@ pub fn Source.regions(self, field: Tiling<History>, window: Rect) -> List<Region
   }
 
   :map(map) = self else return field.view(window, each => each.forms(no_map))
-  tiling.tidied(cut_at_ties(field.view(window, each => each.all_forms(map.no_data)), map))
+  tidied(cut_at_ties(field.view(window, each => each.all_forms(map.no_data)), map))
 }
 
 spec fn has_forms(regions: [Region], cell: Cell, forms: [Form]) -> Bool {
@@ -102,7 +105,7 @@ fn cut_at_ties(take waiting: List<Piece<List<Form>>>, map: Raster) -> List<Regio
     }
 
     if first_odd_cell(piece.area, piece.value, map) is some(odd) {
-      tiling.add_pieces(edit waiting, piece.area.cut_before(odd), piece.value)
+      cutting.add_pieces(edit waiting, piece.area.cut_before(odd), piece.value)
     } else {
       corner = ground_at(map, piece.area.corner())
       regions.push(Piece { area: piece.area, value: form.distinct(piece.value, corner) })
