@@ -3,7 +3,8 @@ import ./piece { Piece, can_restore, copies, coverage, holds, remove_touching }
 import ./rect { Cell, Rect }
 import ./rejoining { rejoined }
 
-pub fn update_pieces<V: Equal + Copy + Owned>(
+// Changes the value of each cell in an area. Returns the cells that changed, as they were.
+pub fn update<V: Equal + Copy + Owned>(
   edit pieces: List<Piece<V>>,
   area: Rect,
   change: fn(V) -> V,
@@ -23,9 +24,11 @@ pub fn update_pieces<V: Equal + Copy + Owned>(
   replaced
 }
 
-// Halves the layer again and again, and gives each half only the pieces near it, so that a large
+// Combines each cell's value with that of the layer's piece over it, if there is one.
+//
+// It halves the layer again and again, and gives each half only the pieces near it, so that a large
 // layer doesn't cost a pass over the whole grid for each of its pieces.
-pub fn overlay_pieces<V: Equal + Copy + Owned, W: Equal + Copy + Owned>(
+pub fn overlay<V: Equal + Copy + Owned, W: Equal + Copy + Owned>(
   edit pieces: List<Piece<V>>,
   take layer: List<Piece<W>>,
   combine: fn(V, W) -> V,
@@ -47,7 +50,7 @@ pub fn overlay_pieces<V: Equal + Copy + Owned, W: Equal + Copy + Owned>(
 
   if layer.is_empty() { return }
   if layer is [only] {
-    _ = update_pieces(edit pieces, only.area, value => combine(value, only.value))
+    _ = update(edit pieces, only.area, value => combine(value, only.value))
     return
   }
 
@@ -68,13 +71,14 @@ pub fn overlay_pieces<V: Equal + Copy + Owned, W: Equal + Copy + Owned>(
   }
 
   var near = remove_touching(edit pieces, extent)
-  overlay_pieces(edit near, layer, combine)
-  overlay_pieces(edit near, second_half, combine)
+  overlay(edit near, layer, combine)
+  overlay(edit near, second_half, combine)
   pieces.append(near)
 }
 
-// Like `Tiling.overlay`, for pieces that cover only a part of the grid.
-pub fn overlay_part<V: Equal + Copy + Owned>(
+// Like `overlay`, but first drops the layer's pieces that are nowhere near these. That's quicker
+// when these cover only a small part of the grid.
+pub fn trim_and_overlay<V: Equal + Copy + Owned>(
   edit pieces: List<Piece<V>>,
   layer: [Piece<V>],
   combine: fn(V, V) -> V,
@@ -92,7 +96,7 @@ pub fn overlay_part<V: Equal + Copy + Owned>(
 
   if pieces.is_empty() { return }
   extent = extent_of(pieces)
-  overlay_pieces(edit pieces, layer.filter(piece => piece.area.touches(extent)), combine)
+  overlay(edit pieces, layer.filter(piece => piece.area.touches(extent)), combine)
 }
 
 fn extent_of<V>(pieces: [Piece<V>]) -> Rect {

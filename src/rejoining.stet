@@ -2,8 +2,7 @@
 import ./piece { Piece, copies, coverage, remove_touching }
 import ./rect { Cell, Rect }
 
-// Joins the pieces that can join, and puts them in reading order.
-pub fn tidied<V: Equal + Copy>(take pieces: List<Piece<V>>) -> List<Piece<V>> {
+pub fn rejoined_in_reading_order<V: Equal + Copy>(take pieces: List<Piece<V>>) -> List<Piece<V>> {
   claim every cell: Cell { coverage(result, cell) == coverage(old pieces, cell) }
   claim every cell: Cell, value: V {
     copies(result, cell, value) == copies(old pieces, cell, value)
@@ -37,6 +36,9 @@ pub fn rejoined<V: Equal + Copy>(take pieces: List<Piece<V>>) -> List<Piece<V>> 
 
     if piece.area.top > row {
       row = piece.area.top
+
+      // A piece that ends above this row is finished, whatever its columns. A bare list of pieces
+      // has no bounds, so the unswept area goes as far right and down as any grid could.
       unswept = Rect { left: 0, top: row, right: Int.max_value(), bottom: Int.max_value() }
       still_open = remove_touching(edit open, unswept)
       finished.append(replace(edit open, still_open))

@@ -39,5 +39,5 @@ test "columns in any order rejoin into pieces that are as wide as can be, and th
   }
 
   rng.shuffle(edit columns)
-  expect tidied(columns) == widest_pieces(tiling)
+  expect rejoined_in_reading_order(columns) == widest_pieces(tiling)
 }

@@ -246,7 +246,7 @@ pub fn Replica.merge(edit self, patch: Patch) -> Receipt {
 // Keeps an undo up to date with a patch that its replica has merged, so that it takes back nobody
 // else's edit. The sender mustn't have seen the edit.
 pub fn Undo.merge(edit self, patch: Patch, we_saw: Seen) {
-  cutting.overlay_part(
+  cutting.trim_and_overlay(
     edit @pieces,
     patch.fields[@field],
     (ours, theirs) => history.merged(ours, we_saw, theirs, patch.seen),

@@ -5,7 +5,7 @@ import ./history { History }
 import ./piece { Piece, coverage, holds }
 import ./raster { Raster }
 import ./rect { Cell, Rect }
-import ./rejoining { tidied }
+import ./rejoining { rejoined_in_reading_order }
 import ./tiling { Tiling }
 
 // A map never changes, so every node and checkpoint shares one copy, and no patch carries it.
@@ -76,7 +76,9 @@ pub fn Source.regions(self, field: Tiling<History>, window: Rect) -> List<Region
   }
 
   :map(map) = self else return field.view(window, each => each.forms(no_map))
-  tidied(cut_at_ties(field.view(window, each => each.all_forms(map.no_data)), map))
+  rejoined_in_reading_order(
+    cut_at_ties(field.view(window, each => each.all_forms(map.no_data)), map)
+  )
 }
 
 spec fn has_forms(regions: [Region], cell: Cell, forms: [Form]) -> Bool {

@@ -2,7 +2,7 @@
 import ./cutting
 import ./piece { Piece, can_restore, coverage, holds }
 import ./rect { Cell, Rect }
-import ./rejoining { tidied }
+import ./rejoining { rejoined_in_reading_order }
 
 pub type Tiling<V> { pub readonly bounds: Rect, pub readonly pieces: List<Piece<V>> }
   // The pieces cover the grid exactly once, and nothing outside it.
@@ -35,7 +35,7 @@ pub fn Tiling.update<V: Equal + Copy + Owned>(
     }
   }
 
-  cutting.update_pieces(edit @pieces, area, change)
+  cutting.update(edit @pieces, area, change)
 }
 
 // Combines each cell's value with that of the piece that's laid over it, if there is one.
@@ -56,7 +56,7 @@ pub fn Tiling.overlay<V: Equal + Copy + Owned, W: Equal + Copy + Owned>(
     }
   }
 
-  cutting.overlay_pieces(edit @pieces, copy layer, combine)
+  cutting.overlay(edit @pieces, copy layer, combine)
 }
 
 // Returns the pieces that a window falls into if only a summary of each value matters.
@@ -74,7 +74,7 @@ pub fn Tiling.view<V: Equal, W: Equal + Copy>(
     if window.has(cell) and holds(@pieces, cell, value) { holds(result, cell, summary(value)) }
   }
 
-  tidied(@clipped(window, summary))
+  rejoined_in_reading_order(@clipped(window, summary))
 }
 
 // Returns the part that's inside a window, if any is.
