@@ -175,8 +175,8 @@ pub fn Run.new(node_count: Size, grid: Rect, sources: [Source], place: Place) ->
 
   first = sources[place.field].first_form()
   states = List.filled_by(node_count, id => Replica(id, grid, sources))
-  start = Event { head: History(first).heads[0], seen: Seen(), effect: :replace(first) }
-  Run { place, nodes: states.map(state => Node(state)), states, log: [start] }
+  first_event = Event { head: History(first).heads[0], seen: Seen(), effect: :replace(first) }
+  Run { place, nodes: states.map(state => Node(state)), states, log: [first_event] }
 }
 
 pub fn Run.save(edit self, id: NodeId) { @nodes[id].save() }

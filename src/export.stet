@@ -2,11 +2,11 @@
 import ./history { History }
 import ./piece { coverage, holds }
 import ./rect { Cell, Rect }
-import ./source { Region, Source, is_disputed }
+import ./source { Region, Source, disputed_regions, is_disputed }
 import ./tiling { Tiling }
 
 // A field with just one value in each cell.
-pub type Undisputed { start: Source, grid: Rect, regions: List<Region> }
+pub type Undisputed { source: Source, grid: Rect, regions: List<Region> }
 
 // An undisputed field whose values all fit in a map. Nothing else can be written.
 pub type Export { field: Undisputed }
@@ -14,18 +14,18 @@ pub type Export { field: Undisputed }
 pub data Disputed { cell_count: i128 }
 pub data TooLarge { cell: Cell }
 
-pub fn Undisputed.new(field: Tiling<History>, start: Source) -> Undisputed {
+pub fn Undisputed.new(field: Tiling<History>, source: Source) -> Undisputed {
   // No dispute is hidden.
   claim every cell: Cell, value: History {
     if holds(field.pieces, cell, value)
-        and start.at(cell) returns ground
+        and source.at(cell) returns ground
         and value.is_disputed(ground) returns true {
       fails Disputed
     }
   }
 
   // Each cell is there once, with just the writer's value.
-  claim if succeeds { result.start == start and result.grid == field.bounds }
+  claim if succeeds { result.source == source and result.grid == field.bounds }
   claim if succeeds {
     every cell: Cell {
       coverage(result.regions, cell) == Int(field.bounds.has(cell))
@@ -35,33 +35,33 @@ pub fn Undisputed.new(field: Tiling<History>, start: Source) -> Undisputed {
   claim every cell: Cell, value: History {
     if succeeds
         and holds(field.pieces, cell, value)
-        and start.at(cell) returns ground
+        and source.at(cell) returns ground
         and value.forms(ground) returns forms {
       forms.size <= 1 and holds(result.regions, cell, forms)
     }
   }
 
-  regions = start.regions(field, field.bounds)
+  regions = source.regions(field, field.bounds)
   if regions.any(is_disputed) {
-    fail Disputed { cell_count: source.disputes(regions).sum(region => region.area.cell_count()) }
+    fail Disputed { cell_count: disputed_regions(regions).sum(region => region.area.cell_count()) }
   }
 
-  Undisputed { start, grid: field.bounds, regions }
+  Undisputed { source, grid: field.bounds, regions }
 }
 
 pub fn Export.new(take field: Undisputed) -> Export {
   claim if succeeds { result.field == old field }
 
-  for region in field.regions { check_size(region, field.start) }
+  for region in field.regions { check_size(region, field.source) }
   Export { field }
 }
 
 // Sums are exact beyond 64 bits, but a map's numbers have to fit.
-fn check_size(region: Region, start: Source) {
+fn check_size(region: Region, source: Source) {
   for y in region.area.top..region.area.bottom {
     for x in region.area.left..region.area.right {
       cell = Cell { x, y }
-      if Int.of(start.value_in(region, cell)) is none { fail TooLarge { cell } }
+      if Int.of(source.value_in(region, cell)) is none { fail TooLarge { cell } }
       if region.value is [:plain(_)] { return }  // All its cells are the same.
     }
   }
@@ -69,8 +69,8 @@ fn check_size(region: Region, start: Source) {
 
 // Gives `add` the map's bytes a few at a time, since a field can be far larger than memory.
 pub fn Export.write<E>(self, add: fn([u8]) fails E) {
-  Undisputed { start, grid, regions } = @field
-  match start {
+  Undisputed { source, grid, regions } = @field
+  match source {
     :map(map) => add(map.header)
     :flat(_) =>
       add("ncols {grid.width()}\nnrows {grid.height()}\nxllcorner 0\nyllcorner 0\ncellsize 1\n")
@@ -88,7 +88,7 @@ pub fn Export.write<E>(self, add: fn([u8]) fails E) {
     for region in in_row {
       for x in region.area.left..region.area.right {
         word.clear()
-        word.add_int(Int(start.value_in(region, Cell { x, y })))
+        word.add_int(Int(source.value_in(region, Cell { x, y })))
         word.push(if x + 1 == grid.right { '\n' } else { ' ' })
         add(word)
       }

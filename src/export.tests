@@ -4,10 +4,10 @@ import ./small_grid { area_at, map_of }
 
 const grid = area_at(0, 0, 3, 2)
 
-fn written(start: Source, area: Rect, action: Action) -> Text {
-  var ann = Replica(0, grid, [start]), file = List<u8>()
+fn written(source: Source, area: Rect, action: Action) -> Text {
+  var ann = Replica(0, grid, [source]), file = List<u8>()
   _ = ann.make(Edit { field: 0, area, action })
-  Export(Undisputed(ann.fields[0], start)).write(bytes => file.extend(bytes))
+  Export(Undisputed(ann.fields[0], source)).write(bytes => file.extend(bytes))
   file.into_text_lossy()
 }
 

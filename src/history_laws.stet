@@ -91,7 +91,7 @@ pub proof fn adjustments_add_together(
 
 proof fn pool_has_both(
   pooled: [Alternative],
-  sources: [Alternative],
+  offered: [Alternative],
   before: [Alternative],
   here: [Alternative],
   there: [Alternative],
@@ -99,9 +99,9 @@ proof fn pool_has_both(
   theirs: Adjustment,
   ground: Ground,
 ) {
-  require is_pool_of(pooled, sources), is_oldest_first(pooled), is_oldest_first(before)
-  require every each in sources { here.has(each) or there.has(each) }
-  require every each in here { sources.has(each) }, every each in there { sources.has(each) }
+  require is_pool_of(pooled, offered), is_oldest_first(pooled), is_oldest_first(before)
+  require every each in offered { here.has(each) or there.has(each) }
+  require every each in here { offered.has(each) }, every each in there { offered.has(each) }
   require is_adjusted(here, before, [ours]), is_adjusted(there, before, [theirs])
   require counts_once(before), ours != theirs
   require every each in before {
@@ -135,9 +135,9 @@ proof fn pool_has_both(
       has_adjustment(pooled, before[index].origin, each) == pooled[index].adjustments.has(each)
     }
 
-    prove sources.has(here[index]) and sources.has(there[index])
+    prove offered.has(here[index]) and offered.has(there[index])
     prove every each: Adjustment {
-      has_adjustment(sources, before[index].origin, each)
+      has_adjustment(offered, before[index].origin, each)
         == (before[index].adjustments + [ours, theirs]).has(each)
     }
 

@@ -176,13 +176,13 @@ proof fn pool_is_explained(
   log: [Event],
   seen: Seen,
   pooled: [Alternative],
-  sources: [Alternative],
+  offered: [Alternative],
 ) {
-  require explains(log, seen, sources), is_pool_of(pooled, sources)
+  require explains(log, seen, offered), is_pool_of(pooled, offered)
   claim explains(log, seen, pooled)
 
-  prove every source in sources {
-    every each in source.adjustments { has_adjustment(pooled, source.origin, each) }
+  prove every offer in offered {
+    every each in offer.adjustments { has_adjustment(pooled, offer.origin, each) }
   }
 }
 

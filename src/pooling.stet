@@ -81,16 +81,16 @@ pub spec fn is_adjusted(after: [Alternative], before: [Alternative], added: [Adj
   }
 }
 
-// A pool has one alternative for each replacement that its sources rest on. That has every
+// A pool has one alternative for each replacement that the offered ones rest on. That has every
 // adjustment which any of them made to the replacement, each of them once, and no other.
-pub spec fn is_pool_of(pooled: [Alternative], sources: [Alternative]) -> Bool {
+pub spec fn is_pool_of(pooled: [Alternative], offered: [Alternative]) -> Bool {
   pooled.all_distinct(each => each.origin)
-    and (every origin: Stamp { rests_on(pooled, origin) == rests_on(sources, origin) })
-    and (every each in pooled { has_base(sources, each.origin, each.base) })
+    and (every origin: Stamp { rests_on(pooled, origin) == rests_on(offered, origin) })
+    and (every each in pooled { has_base(offered, each.origin, each.base) })
     and (every origin: Stamp, each: Adjustment {
-      has_adjustment(pooled, origin, each) == has_adjustment(sources, origin, each)
+      has_adjustment(pooled, origin, each) == has_adjustment(offered, origin, each)
     })
-    and (counts_once(pooled) or not counts_once(sources))
+    and (counts_once(pooled) or not counts_once(offered))
 }
 
 pub fn pool(edit pooled: List<Alternative>, added: Alternative) {
@@ -110,13 +110,13 @@ pub fn pool(edit pooled: List<Alternative>, added: Alternative) {
 
 pub proof fn replacement_is_kept(
   pooled: [Alternative],
-  sources: [Alternative],
+  offered: [Alternative],
   origin: Stamp,
   base: Form,
 ) {
-  about is_pool_of(pooled, sources), is_plain_replacement(sources, origin, base)
+  about is_pool_of(pooled, offered), is_plain_replacement(offered, origin, base)
 
-  require is_pool_of(pooled, sources), is_plain_replacement(sources, origin, base)
+  require is_pool_of(pooled, offered), is_plain_replacement(offered, origin, base)
 
   claim pooled.has(Alternative { origin, base })
 

@@ -4,7 +4,7 @@ import ./form { no_map }
 import ./history { Action, History }
 import ./piece { Piece, can_restore, coverage, holds }
 import ./rect { Cell, Rect }
-import ./source { Source }
+import ./source { Source, disputed_regions }
 import ./tiling { Tiling }
 import ./version { NodeId, Seen, Stamp }
 
@@ -129,7 +129,7 @@ pub fn Replica.make(edit self, change: Edit) -> Undo {
 // Returns the area's pieces as they were, if any cell changes.
 fn settle_on_map(
   edit field: Tiling<History>,
-  start: Source,
+  source: Source,
   stamp: Stamp,
   change: Edit,
 ) -> List<Piece<History>> {
@@ -137,7 +137,7 @@ fn settle_on_map(
   claim every cell: Cell, before: History {
     if change.area.has(cell)
         and holds(old field.pieces, cell, before)
-        and start.at(cell) returns ground
+        and source.at(cell) returns ground
         and before.forms(ground) returns forms {
       holds(field.pieces, cell, before.settled(stamp, change.action, forms))
     }
@@ -150,7 +150,7 @@ fn settle_on_map(
   }
 
   part = field.cropped(change.area) else return []
-  disputes = source.disputes(start.regions(part, change.area))
+  disputes = disputed_regions(source.regions(part, change.area))
   if disputes.all(region => change.action.choice(region.value) is none) { return [] }
 
   field.overlay(disputes, (before, forms) => before.settled(stamp, change.action, forms))

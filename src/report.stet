@@ -2,23 +2,23 @@
 import ./history { History }
 import ./pooling { Alternative }
 import ./rect { Cell, Rect }
-import ./source { Region, Source, is_disputed }
+import ./source { Region, Source, disputed_regions, is_disputed }
 import ./tiling { Tiling }
 import ./version { Stamp }
 
 // A window that's wider or taller than this is listed as rectangles, and not drawn cell by cell.
 const max_drawn_side = 40
 
-pub fn values(title: Str, field: Tiling<History>, start: Source, window: Rect) -> List<Text> {
-  regions = start.regions(field, window)
-  disputes = source.disputes(regions)
+pub fn values(title: Str, field: Tiling<History>, source: Source, window: Rect) -> List<Text> {
+  regions = source.regions(field, window)
+  disputes = disputed_regions(regions)
   disputed_cells = disputes.sum(region => region.area.cell_count())
 
   var lines: List<Text> = [
     "{title}, {window}: {disputed_cells} of {window.cell_count()} cells disputed",
   ]
   if window.width() <= max_drawn_side and window.height() <= max_drawn_side {
-    lines.append(drawing(regions, start, window))
+    lines.append(drawing(regions, source, window))
   } else {
     for region in regions {
       if not is_disputed(region) { lines.push("  {describe(region)}") }
@@ -32,14 +32,14 @@ fn describe(region: Region) -> Text {
   "{region.area}: {region.value.map(value => "{value}").join(" or ")}"
 }
 
-fn drawing(regions: [Region], start: Source, window: Rect) -> List<Text> {
+fn drawing(regions: [Region], source: Source, window: Rect) -> List<Text> {
   var rows: List<List<Text>> = List.filled(window.height(), List.filled(window.width(), ""))
   var width = 0
   for region in regions {
     mark = if is_disputed(region) { "*" } else { " " }
     for y in region.area.top..region.area.bottom {
       for x in region.area.left..region.area.right {
-        label = "{start.value_in(region, Cell { x, y })}{mark}"
+        label = "{source.value_in(region, Cell { x, y })}{mark}"
         width = max(width, label.size)
         rows[y - window.top][x - window.left] = label
       }

@@ -5,13 +5,13 @@ type Layer = height | cover
 type Verb = set | add | settle | pick | undo | show | pieces | write | send | crash | restart
 
 fn line_of(name: Name, verb: Verb, layer: Layer) -> Text {
-  start = "{name.name}: {verb.name}"
+  prefix = "{name.name}: {verb.name}"
   match verb {
-    :set | :add | :settle | :pick => "{start} {layer.name} 0,0 1x1 {1 + Int(name)}"
-    :show | :pieces => "{start} {layer.name}"
-    :write => "{start} {layer.name} out.asc"
-    :send => "{start} {if name is :ann { "bob" } else { "ann" }}"
-    :undo | :crash | :restart => start
+    :set | :add | :settle | :pick => "{prefix} {layer.name} 0,0 1x1 {1 + Int(name)}"
+    :show | :pieces => "{prefix} {layer.name}"
+    :write => "{prefix} {layer.name} out.asc"
+    :send => "{prefix} {if name is :ann { "bob" } else { "ann" }}"
+    :undo | :crash | :restart => prefix
   }
 }
 

@@ -44,7 +44,7 @@ pub type Region = Piece<List<Form>>
 
 pub fn is_disputed(region: Region) -> Bool { region.value.size > 1 }
 
-pub fn disputes(regions: [Region]) -> List<Region> {
+pub fn disputed_regions(regions: [Region]) -> List<Region> {
   claim every cell: Cell { coverage(result, cell) <= coverage(regions, cell) }
   claim every cell: Cell, forms: List<Form> {
     if coverage(regions, cell) == 1 and holds(regions, cell, forms) {
