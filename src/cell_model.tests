@@ -200,7 +200,7 @@ pub fn Model.check(self, actual: Replica) {
 pub fn Model.check_export(self, actual: Replica, field: Size) {
   cells = cells_of(grid).map(cell => @logs[(field, cell)].values(@knowledge[actual.node].names))
   disputed = cells.count(values => values.size > 1)
-  map = Export(Undisputed(actual.fields[field], actual.sources[field])) catch refusal {
+  exported = Export(Undisputed(actual.fields[field], actual.sources[field])) catch refusal {
     match refusal {
       Disputed(found) => expect disputed > 0 and found.cell_count == disputed
       TooLarge(_) => expect disputed == 0 and cells.any(values => Int.of(values[0]) is none)
@@ -210,7 +210,7 @@ pub fn Model.check_export(self, actual: Replica, field: Size) {
   }
 
   var file = List<u8>()
-  map.write(bytes => file.extend(bytes))
+  exported.write(bytes => file.extend(bytes))
   expect raster.parse(file, grid).numbers.map(number => List.filled(1, i128(number))) == cells
 }
 

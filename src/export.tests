@@ -23,9 +23,9 @@ test "a map keeps its header and its holes" {
 
 test "a value beyond 64 bits is refused, and one at the limit isn't" {
   (limit, step) = each((Int.max_value(), 1), (Int.min_value(), -1))
-  map = map_of(3, [0, 0, 0, 0, 0, limit - step])
-  expect written(map, grid, :add(step)).ends_with(" {limit}\n")
-  expect written(map, grid, :add(2 * step)) fails TooLarge { cell: Cell { x: 2, y: 1 } }
+  source = map_of(3, [0, 0, 0, 0, 0, limit - step])
+  expect written(source, grid, :add(step)).ends_with(" {limit}\n")
+  expect written(source, grid, :add(2 * step)) fails TooLarge { cell: Cell { x: 2, y: 1 } }
   expect written(:flat(limit), area_at(1, 1, 2, 1), :add(step)) fails TooLarge {
     cell: Cell { x: 1, y: 1 },
   }

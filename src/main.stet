@@ -48,7 +48,7 @@ fn run_script(text: Str, seed: Int) -> u8 {
     map_files.write,
   ) catch e {
     return match e {
-      Unwritable(map) => report_line(2, map.line_number, map.message)
+      Unwritable(refusal) => report_line(2, refusal.line_number, refusal.message)
       io.Error(cause) => io.report(2, "gridpatch: {cause}")
     }
   }

@@ -35,8 +35,8 @@ fn read_map(name: FileName, setup: Setup) -> Source {
 }
 
 // Replaces the file whole or not at all, or prints the map if there's no file.
-pub fn write(file: FileName?, map: Export) {
-  io.save_or_print(file.map(name => path_of(name)), add => map.write(add))
+pub fn write(file: FileName?, exported: Export) {
+  io.save_or_print(file.map(name => path_of(name)), add => exported.write(add))
 }
 
 // A script is its user's own commands, so like a shell it may name a file in any folder.

@@ -56,12 +56,12 @@ test "pieces show who made each edit" {
 
 test "a listed value that comes from the map has its form, over holes too" {
   grid = area_at(0, 0, 41, 1)
-  map = map_of(41, List.filled_by(41, x => x % 3), no_data: 0)
-  var ann = Replica(0, grid, [map])
+  source = map_of(41, List.filled_by(41, x => x % 3), no_data: 0)
+  var ann = Replica(0, grid, [source])
   _ = ann.make(Edit { field: 0, area: area_at(0, 0, 1, 1), action: :set(0) })
   _ = ann.make(Edit { field: 0, area: area_at(0, 0, 20, 1), action: :add(5) })
   _ = ann.make(Edit { field: 0, area: area_at(10, 0, 10, 1), action: :add(-5) })
-  expect values("height", ann.fields[0], map, grid) == [
+  expect values("height", ann.fields[0], source, grid) == [
     "height, 0,0 41x1: 0 of 41 cells disputed",
     "  0,0 1x1: 0",
     "  1,0 9x1: map+5",

@@ -35,8 +35,8 @@ test "nothing is run if a file's name is already damaged" with scenarios {
 
 test "other names work, and so do any bytes in a comment or a map's header" with scenarios {
   with_tool(() => {
-    map = concat(["ncols 2\nnrows 1\nunit H", [0xf6], "he\n10 20\n"])
-    write_file("高.asc", map)
+    contents = concat(["ncols 2\nnrows 1\nunit H", [0xf6], "he\n10 20\n"])
+    write_file("高.asc", contents)
     input = concat([
       "grid 2x1 # ",
       [0xf6],
@@ -45,7 +45,7 @@ test "other names work, and so do any bytes in a comment or a map's header" with
       "\ncy: write h höhe.asc # was h\u{fffd}he.asc\n",
     ])
     expect run_command("run -", input) == CommandResult { stdout: "h at cy: wrote höhe.asc\n" }
-    expect scenarios.read_file_bytes("höhe.asc") == map
+    expect scenarios.read_file_bytes("höhe.asc") == contents
   })
 }
 

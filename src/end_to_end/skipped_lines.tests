@@ -88,8 +88,8 @@ test "a skipped write leaves the file alone, and only the writer's own disputes 
 
 test "a slip isn't written after its undo was skipped" with scenarios {
   with_tool(() => {
-    map = "ncols 2\nnrows 1\n10 20\n"
-    write_file("t.asc", map)
+    contents = "ncols 2\nnrows 1\n10 20\n"
+    write_file("t.asc", contents)
     lines = [
       "grid 2x1",
       "nodes ann bob",
@@ -110,7 +110,7 @@ test "a slip isn't written after its undo was skipped" with scenarios {
       ]),
     }
 
-    expect read_file("t.asc") == map
+    expect read_file("t.asc") == contents
   })
 }
 
