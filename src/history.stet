@@ -2,7 +2,7 @@
 // histories are equal.
 import ./form { Form, Ground, first_of_each }
 import ./pooling {
-  Adjustment, Alternative, has_hole, is_adjusted, is_moved, is_oldest_first, is_plain_replacement,
+  Adjustment, Alternative, has_hole, has_unadjusted, is_adjusted, is_moved, is_oldest_first,
   is_pool_of, pool,
 }
 import ./version { Seen, Stamp }
@@ -101,7 +101,7 @@ pub fn History.values(self, ground: Ground) -> List<i128> {
 
   // A replacement is among them, whatever it clashes with.
   claim every origin: Stamp, base: Form {
-    if is_plain_replacement(offered_by(@heads), origin, base) {
+    if has_unadjusted(offered_by(@heads), origin, base) {
       any value in result { value == base.total(ground) }
     }
   }
@@ -134,7 +134,7 @@ pub fn History.is_disputed(self, ground: Ground) -> Bool {
 
   // So it's disputed if a replacement clashes with anything that comes to another number.
   claim every origin: Stamp, base: Form {
-    if is_plain_replacement(offered_by(@heads), origin, base) {
+    if has_unadjusted(offered_by(@heads), origin, base) {
       result == (@values(ground) != [base.value(ground)])
     }
   }

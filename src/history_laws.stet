@@ -21,9 +21,9 @@ pub proof fn merging_agrees(ours: History, we_saw: Seen, theirs: History, they_s
   same_heads(merged(ours, we_saw, theirs, they_saw), merged(theirs, they_saw, ours, we_saw))
 }
 
-// A node that hasn't heard of an edit can't undo it, and takes it up once it hears. So a settled
-// dispute doesn't come back from a node that still has it.
-pub proof fn old_news_undoes_nothing(
+// A node that hasn't heard of an edit can't overwrite it, and takes it up once it hears. So a
+// settled dispute doesn't come back from a node that still has it.
+pub proof fn old_news_changes_nothing(
   before: History,
   they_saw: Seen,
   stamp: Stamp,

@@ -66,7 +66,7 @@ pub spec fn counts_once(alternatives: [Alternative]) -> Bool {
 }
 
 // Says whether the alternatives include this replacement, and none makes anything else of it.
-pub spec fn is_plain_replacement(alternatives: [Alternative], origin: Stamp, base: Form) -> Bool {
+pub spec fn has_unadjusted(alternatives: [Alternative], origin: Stamp, base: Form) -> Bool {
   rests_on(alternatives, origin) and every each in alternatives {
     each.origin != origin or each == Alternative { origin, base }
   }
@@ -114,9 +114,9 @@ pub proof fn replacement_is_kept(
   origin: Stamp,
   base: Form,
 ) {
-  about is_pool_of(pooled, offered), is_plain_replacement(offered, origin, base)
+  about is_pool_of(pooled, offered), has_unadjusted(offered, origin, base)
 
-  require is_pool_of(pooled, offered), is_plain_replacement(offered, origin, base)
+  require is_pool_of(pooled, offered), has_unadjusted(offered, origin, base)
 
   claim pooled.has(Alternative { origin, base })
 

@@ -44,18 +44,21 @@ pub fn Rect.overlap(self, other: Rect) -> Rect? {
   if left < right and top < bottom { Rect { left, top, right, bottom } } else { none }
 }
 
-// Returns what's above, beside and below a hole.
-pub fn Rect.around(self, hole: Rect) -> List<Rect> {
-  require @encloses(hole)
+// Returns what's above, beside and below a rectangle inside this one.
+pub fn Rect.around(self, inner: Rect) -> List<Rect> {
+  require @encloses(inner)
   claim every cell: Cell {
-    result.count(part => part.has(cell)) == Int(@has(cell) and not hole.has(cell))
+    result.count(part => part.has(cell)) == Int(@has(cell) and not inner.has(cell))
   }
 
   var parts = List<Rect>()
-  if @top < hole.top { parts.push(Rect { ..self, bottom: hole.top }) }
-  if @left < hole.left { parts.push(Rect { ..hole, left: @left, right: hole.left }) }
-  if hole.right < @right { parts.push(Rect { ..hole, left: hole.right, right: @right }) }
-  if hole.bottom < @bottom { parts.push(Rect { ..self, top: hole.bottom }) }
+  if @top < inner.top { parts.push(Rect { ..self, bottom: inner.top }) }
+  if @left < inner.left { parts.push(Rect { ..inner, left: @left, right: inner.left }) }
+  if inner.right < @right {
+    parts.push(Rect { ..inner, left: inner.right, right: @right })
+  }
+
+  if inner.bottom < @bottom { parts.push(Rect { ..self, top: inner.bottom }) }
   parts
 }
 

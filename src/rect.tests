@@ -6,7 +6,7 @@ test "rectangles that only share an edge touch, and don't overlap" {
   expect area_at(0, 0, 3, 3).overlap(area_at(2, 1, 5, 5)) == area_at(2, 1, 1, 2)
 }
 
-test "a hole leaves up to four parts" {
+test "there are up to four parts around an inner rectangle" {
   expect area_at(0, 0, 3, 3).around(area_at(1, 1, 1, 1)).map(part => "{part}")
     == ["0,0 3x1", "0,1 1x1", "2,1 1x1", "0,2 3x1"]
   expect area_at(0, 0, 3, 3).around(area_at(0, 0, 3, 3)).is_empty()

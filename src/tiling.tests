@@ -52,7 +52,7 @@ test "pieces match a plain grid, and stay joined, after many strokes on a larger
   check_against_plain_grid(area_at(0, 0, 23, 23), strokes)
 }
 
-test "a piece splits around a change, and rejoins when it's undone" {
+test "a piece splits around a change, and rejoins when it's changed back" {
   var tiling = Tiling.filled(area_at(0, 0, Int.max_value(), Int.max_value()), 0)
   _ = tiling.update(area_at(10, 10, 5, 5), height => height + 1)
   expect tiling.pieces.size == 5
