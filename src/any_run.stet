@@ -38,6 +38,14 @@ spec fn Place.goes_back_to(self, way_back: Undo?, cell: History) -> Bool {
   way_back is some(undo) and undo.field == @field and holds(undo.pieces, @cell, cell)
 }
 
+spec fn Place.is_undo_tracked(self, log: [Event], author: Node) -> Bool {
+  every cell: History {
+    if @goes_back_to(author.way_back, cell) {
+      tracks(without(log, author.replica.last_stamp()), author.replica.seen, cell)
+    }
+  }
+}
+
 fn Place.history_in(self, way_back: Undo?) -> History? {
   claim (result is none) == (@count_in(way_back) == 0)
   claim every cell: History {
@@ -95,13 +103,7 @@ pub type Run {
     }
   }
   // An undo would leave the cell with the latest of all the other edits that its node has seen.
-  claim every each in @nodes {
-    every cell: History {
-      if @place.goes_back_to(each.way_back, cell) {
-        tracks(without(@log, each.replica.last_stamp()), each.replica.seen, cell)
-      }
-    }
-  }
+  claim every each in @nodes { @place.is_undo_tracked(@log, each) }
   // It only leaves the cell alone if its edit did.
   claim every each in @nodes {
     if each.way_back is not none and @place.count_in(each.way_back) == 0 {
@@ -191,63 +193,85 @@ pub fn Run.answer(edit self, id: NodeId, question: Seen) {
 
 // Delivers an answer that was sent, or the one that its sender would have given to any question.
 pub fn Run.deliver(edit self, id: NodeId, sent_index: Size, question: Seen) {
-  sender = @sent[sent_index]
-  way_back = @nodes[id].way_back
-  spec stamp = @nodes[id].replica.last_stamp()
-  we_saw = @nodes[id].replica.seen
-  ours = @place.history_at(@nodes[id].replica)
-  theirs = @place.history_at(sender)
-  hear(edit @nodes[id], sender, question)
-  if not is_accepted(we_saw, sender.seen, question) { return }
+  if @place.hear_and_track(edit @nodes[id], @sent[sent_index], question, @log) {
+    @states.push(@nodes[id].replica)
+  }
+}
 
-  state = @nodes[id].replica
-  now = @place.history_at(state)
-  if theirs.is_news_to(question) {
-    // The node has made this call too. Making it here shows the prover that it returns.
-    both = history.merged(ours, we_saw, theirs, sender.seen)
-    prove now == both
-    proof edit_log.merging_keeps_track(@log, ours, we_saw, theirs, sender.seen, state.seen)
-  } else {
-    prove now == ours
-    proof edit_log.no_news_is_nothing_new(@log, we_saw, theirs, sender.seen)
-    proof edit_log.other_cells_change_nothing(@log, we_saw, state.seen, ours)
+// Gives a node a patch, and shows that the log still tracks its cell and what an undo would
+// restore. Returns whether the patch was merged.
+fn Place.hear_and_track(
+  self,
+  edit receiver: Node,
+  sender: Replica,
+  question: Seen,
+  log: [Event],
+) -> Bool {
+  proved require is_causal(log), @is_tracked(log, sender)
+  proved require @is_tracked(log, receiver.replica), @is_undo_tracked(log, receiver)
+
+  // The sender knows of no edit by the receiver that it has lost, or could still undo.
+  proved require every stamp: Stamp {
+    if stamp.node == receiver.replica.node and sender.seen.has(stamp) {
+      receiver.replica.seen.has(stamp)
+    }
   }
 
-  prove tracks(@log, state.seen, now)
+  proved require if @count_in(receiver.way_back) > 0 {
+    @count_in(receiver.way_back) == 1 and not sender.seen.has(receiver.replica.last_stamp())
+  }
+
+  claim @is_tracked(log, receiver.replica) and @is_undo_tracked(log, receiver)
+  claim receiver.replica.last_stamp() == (old receiver.replica).last_stamp()
+
+  before = receiver.replica
+  way_back = receiver.way_back
+  hear(edit receiver, sender, question)
+  if not is_accepted(before.seen, sender.seen, question) { return false }
+
+  state = receiver.replica
+  spec stamp = before.last_stamp()
   prove state.seen.has(stamp) and state.seen.has(state.last_stamp())
   prove state.last_stamp() == stamp
 
-  // The same holds of what an undo would restore, in a log without the edit.
-  if @place.history_in(way_back) is some(restored) {
-    both = if theirs.is_news_to(question) {
-      history.merged(restored, we_saw, theirs, sender.seen)
-    } else {
-      copy restored
-    }
+  exchange = Exchange { question, we_saw: before.seen, they_saw: sender.seen, both_saw: state.seen }
+  theirs = @history_at(sender)
+  expected = exchange.merged(@history_at(before), theirs, proof_only(log))
+  now = @history_at(state)
+  prove now == expected
 
-    spec rest = without(@log, stamp)
-    proof log_undo.stays_causal(@log, stamp)
-    if theirs.is_news_to(question) {
-      proof edit_log.merging_keeps_track(rest, restored, we_saw, theirs, sender.seen, state.seen)
-    } else {
-      proof edit_log.other_cells_change_nothing(rest, we_saw, state.seen, restored)
-    }
-
-    prove tracks(rest, state.seen, both)
-    prove @place.goes_back_to(@nodes[id].way_back, both)
-    _ = @place.history_in(@nodes[id].way_back)  // This shows that there's only one.
-    prove every cell: History {
-      if @place.goes_back_to(@nodes[id].way_back, cell) { cell == both }
-    }
+  if @history_in(way_back) is some(restored) {
+    expected_back = exchange.merged(restored, theirs, proof_only(without(log, stamp)))
+    prove @goes_back_to(receiver.way_back, expected_back)
+    now_back = @history_in(receiver.way_back)
+    prove now_back == expected_back
   }
 
-  prove every cell: History {
-    if @place.goes_back_to(@nodes[id].way_back, cell) {
-      tracks(without(@log, stamp), state.seen, cell)
-    }
+  true
+}
+
+// What a patch answered, what its receiver and its sender had seen, and what the receiver has then.
+data Exchange { question: Seen, we_saw: Seen, they_saw: Seen, both_saw: Seen }
+
+// What the patch makes of one history. The node has done this too, but doing it here shows the
+// prover that the merge returns.
+fn Exchange.merged(self, ours: History, theirs: History, log: ProofOnly<[Event]>) -> History {
+  proved require is_causal(log), tracks(log, @we_saw, ours), tracks(log, @they_saw, theirs)
+  proved require @we_saw.includes(@question)
+  proved require every stamp: Stamp {
+    @both_saw.has(stamp) == (@we_saw.has(stamp) or @they_saw.has(stamp))
   }
 
-  @states.push(state)
+  claim tracks(log, @both_saw, result)
+
+  if theirs.is_news_to(@question) {
+    proof edit_log.merging_keeps_track(log, ours, @we_saw, theirs, @they_saw, @both_saw)
+    return history.merged(ours, @we_saw, theirs, @they_saw)
+  }
+
+  proof edit_log.no_news_is_nothing_new(log, @we_saw, theirs, @they_saw)
+  proof edit_log.other_cells_change_nothing(log, @we_saw, @both_saw, ours)
+  ours
 }
 
 fn is_accepted(we_saw: Seen, they_saw: Seen, question: Seen) -> Bool {
