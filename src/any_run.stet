@@ -65,6 +65,13 @@ spec fn authors_have_saved(nodes: [Node], seen: Seen) -> Bool {
   }
 }
 
+// Says whether a node has each of its own edits that's among these.
+spec fn has_own_edits(state: Replica, seen: Seen) -> Bool {
+  every stamp: Stamp {
+    if stamp.node == state.node and seen.has(stamp) { state.seen.has(stamp) }
+  }
+}
+
 // `states` has every state that any node has been in, `sent` those in which it sent a patch, and
 // `log` every edit of the cell. An undo strikes out its edit, and the states that had it.
 pub type Run {
@@ -211,12 +218,7 @@ fn Place.hear_and_track(
   proved require @is_tracked(log, receiver.replica), @is_undo_tracked(log, receiver)
 
   // The sender knows of no edit by the receiver that it has lost, or could still undo.
-  proved require every stamp: Stamp {
-    if stamp.node == receiver.replica.node and sender.seen.has(stamp) {
-      receiver.replica.seen.has(stamp)
-    }
-  }
-
+  proved require has_own_edits(receiver.replica, sender.seen)
   proved require if @count_in(receiver.way_back) > 0 {
     @count_in(receiver.way_back) == 1 and not sender.seen.has(receiver.replica.last_stamp())
   }
@@ -345,52 +347,84 @@ pub fn Run.make(edit self, id: NodeId, change: Edit) {
   // No node has ever seen the edit's stamp, even before a crash.
   claim every state in old @states { not state.seen.has(@nodes[id].replica.last_stamp()) }
 
-  author_saw = @nodes[id].replica.seen
-  before = @place.history_at(@nodes[id].replica)
-  prove tracks(@log, author_saw, before) and edit_log.has_no_gaps(@log, author_saw)
-  @nodes[id].make(change)
+  @place.make_and_track(edit @nodes[id], change, edit @log)
   state = @nodes[id].replica
-  edited = @place.history_at(state)
-  stamp = Stamp { time: state.seen.time_of(id), node: id }
-  prove every other in @states { not other.seen.has(stamp) }
-  prove every event in @log { not event.seen.has(stamp) }
+  prove every other in @states { not other.seen.has(state.last_stamp()) }
   prove authors_have_saved(@nodes, state.seen)
-  ground = state.sources[@place.field].at(@place.cell)
-  is_touched = change.field == @place.field and change.area.has(@place.cell)
-  expected = if is_touched { before.after(stamp, change.action, ground) } else { copy before }
-  prove edited == expected
-  prove @nodes[id].way_back is some(undo)
-    and state.would_have(undo, @place.field, @place.cell, before)
-  prove @place.count_in(@nodes[id].way_back) <= 1
-  prove every cell: History {
-    if @place.goes_back_to(@nodes[id].way_back, cell) { cell == before }
-  }
-
-  prove every event in @log { event.head.stamp != stamp }
-  prove without(@log, stamp) == @log
-  proof edit_log.other_cells_change_nothing(@log, author_saw, state.seen, before)
-  if is_touched and effect_of(change.action, before.forms(ground)) is some(effect) {
-    next = Event { head: edited.heads[0], seen: state.seen, effect }
-    match effect {
-      :replace(value) => {
-        proof log_values.replacement_is_explained(@log, author_saw, next, value)
-      }
-      :adjust(amount) => {
-        held = before.alternatives()
-        proof log_values.alternatives_are_explained(@log, author_saw, before, held)
-        proof log_values.adjustment_is_explained(@log, author_saw, next, amount, held)
-      }
-    }
-
-    record(edit @log, next, author_saw, edited)
-  } else {
-    prove edited == before
-
-    // The node has seen one more stamp, but no edit of this cell has it.
-    proof edit_log.other_cells_change_nothing(@log, author_saw, state.seen, before)
+  prove every stamp: Stamp {
+    stamp.node == id or state.seen.has(stamp) == (old @nodes[id]).replica.seen.has(stamp)
   }
 
   @states.push(state)
+}
+
+// Has a node make an edit, and logs it if it changed the cell.
+fn Place.make_and_track(self, edit author: Node, change: Edit, edit log: List<Event>) {
+  proved require is_causal(log), explains_every_head(log), @is_tracked(log, author.replica)
+  proved require every event in log { has_own_edits(author.replica, event.seen) }
+  claim is_causal(log) and explains_every_head(log)
+  claim @is_tracked(log, author.replica) and @is_undo_tracked(log, author)
+
+  // The log gains at most this edit, and nothing changes for those who haven't seen it.
+  claim is_not_built_on(log, author.replica.last_stamp())
+  claim every event in log { (old log).has(event) or event.seen == author.replica.seen }
+  claim every seen: Seen, cell: History {
+    if tracks(old log, seen, cell) and not seen.has(author.replica.last_stamp()) {
+      tracks(log, seen, cell)
+    }
+  }
+
+  claim every undone: Stamp, seen: Seen, cell: History {
+    if tracks(without(old log, undone), seen, cell) and not seen.has(author.replica.last_stamp()) {
+      tracks(without(log, undone), seen, cell)
+    }
+  }
+
+  author_saw = author.replica.seen
+  before = @history_at(author.replica)
+  prove tracks(log, author_saw, before) and edit_log.has_no_gaps(log, author_saw)
+  effect = @make_and_observe(edit author, change)
+  state = author.replica
+  edited = @history_at(state)
+
+  // The node has seen one more stamp, but no edit in the log has it yet.
+  spec stamp = state.last_stamp()
+  prove every event in log { not event.seen.has(stamp) }
+  prove every event in log { event.head.stamp != stamp }
+  prove without(log, stamp) == log
+  proof edit_log.other_cells_change_nothing(log, author_saw, state.seen, before)
+
+  next = Event { effect: effect else return, head: edited.heads[0], seen: state.seen }
+  held = before.alternatives()
+  proof log_values.alternatives_are_explained(log, author_saw, before, held)
+  proof log_values.edit_is_explained(log, author_saw, next, held)
+  record(edit log, next, author_saw, edited)
+}
+
+// Has a node make an edit, and returns what that did to the cell, if anything.
+fn Place.make_and_observe(self, edit author: Node, change: Edit) -> Effect? {
+  claim @count_in(author.way_back) <= 1
+  claim every before: History, cell: History {
+    if (old author.replica).has(@field, @cell, before) and @goes_back_to(author.way_back, cell) {
+      cell == before
+    }
+  }
+
+  before = @history_at(author.replica)
+  author.make(change)
+  state = author.replica
+  edited = @history_at(state)
+
+  stamp = Stamp { time: state.seen.time_of(state.node), node: state.node }
+  ground = state.sources[@field].at(@cell)
+  is_touched = change.field == @field and change.area.has(@cell)
+  expected = if is_touched { before.after(stamp, change.action, ground) } else { copy before }
+  prove edited == expected
+  prove author.way_back is some(undo) and state.would_have(undo, @field, @cell, before)
+
+  effect = if is_touched { effect_of(change.action, before.forms(ground)) } else { none }
+  prove effect is not none or edited == before
+  effect
 }
 
 fn record(edit log: List<Event>, next: Event, author_saw: Seen, edited: History) {

@@ -215,7 +215,25 @@ proof fn one_more_head(log: [Event], next: Event) {
   }
 }
 
-pub proof fn replacement_is_explained(log: [Event], author_saw: Seen, next: Event, base: Form) {
+// `before` is what the cell held for the new edit's author.
+pub proof fn edit_is_explained(log: [Event], author_saw: Seen, next: Event, before: [Alternative]) {
+  require explains_every_head(log), comes_next(log, author_saw, next)
+  require explains(log, author_saw, before)
+  require match next.effect {
+    :replace(base) => next.head.alternatives == [Alternative { origin: next.head.stamp, base }]
+    :adjust(amount) =>
+      is_adjusted(next.head.alternatives, before, [Adjustment { stamp: next.head.stamp, amount }])
+  }
+
+  claim explains_every_head(log + [next])
+
+  match next.effect {
+    :replace(base) => replacement_is_explained(log, author_saw, next, base)
+    :adjust(amount) => adjustment_is_explained(log, author_saw, next, amount, before)
+  }
+}
+
+proof fn replacement_is_explained(log: [Event], author_saw: Seen, next: Event, base: Form) {
   require explains_every_head(log), comes_next(log, author_saw, next), next.effect == :replace(base)
   require next.head.alternatives == [Alternative { origin: next.head.stamp, base }]
   claim explains_every_head(log + [next])
@@ -223,7 +241,7 @@ pub proof fn replacement_is_explained(log: [Event], author_saw: Seen, next: Even
   one_more_head(log, next)
 }
 
-pub proof fn adjustment_is_explained(
+proof fn adjustment_is_explained(
   log: [Event],
   author_saw: Seen,
   next: Event,
