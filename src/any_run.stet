@@ -232,18 +232,16 @@ fn Place.hear_and_track(
   if not is_accepted(before.seen, sender.seen, question) { return false }
 
   state = receiver.replica
-  spec stamp = before.last_stamp()
-  prove state.seen.has(stamp) and state.seen.has(state.last_stamp())
-  prove state.last_stamp() == stamp
-
   exchange = Exchange { question, we_saw: before.seen, they_saw: sender.seen, both_saw: state.seen }
   theirs = @history_at(sender)
   expected = exchange.merged(@history_at(before), theirs, proof_only(log))
   now = @history_at(state)
   prove now == expected
 
+  // The same holds of what an undo would restore, in a log without the edit.
   if @history_in(way_back) is some(restored) {
-    expected_back = exchange.merged(restored, theirs, proof_only(without(log, stamp)))
+    spec rest = without(log, before.last_stamp())
+    expected_back = exchange.merged(restored, theirs, proof_only(rest))
     prove @goes_back_to(receiver.way_back, expected_back)
     now_back = @history_in(receiver.way_back)
     prove now_back == expected_back
@@ -271,6 +269,7 @@ fn Exchange.merged(self, ours: History, theirs: History, log: ProofOnly<[Event]>
     return history.merged(ours, @we_saw, theirs, @they_saw)
   }
 
+  // The patch leaves the cell out, since the sender has no edit of it that the receiver lacks.
   proof edit_log.no_news_is_nothing_new(log, @we_saw, theirs, @they_saw)
   proof edit_log.other_cells_change_nothing(log, @we_saw, @both_saw, ours)
   ours
@@ -349,12 +348,7 @@ pub fn Run.make(edit self, id: NodeId, change: Edit) {
 
   @place.make_and_track(edit @nodes[id], change, edit @log)
   state = @nodes[id].replica
-  prove every other in @states { not other.seen.has(state.last_stamp()) }
   prove authors_have_saved(@nodes, state.seen)
-  prove every stamp: Stamp {
-    stamp.node == id or state.seen.has(stamp) == (old @nodes[id]).replica.seen.has(stamp)
-  }
-
   @states.push(state)
 }
 
