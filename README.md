@@ -1,29 +1,26 @@
 # gridpatch
 
-Several people correct the same large gridded fields, such as terrain height and land cover, on separate machines. An edit sets or adjusts a rectangle. Each node keeps a field as rectangular pieces whose cells share one edit history, so it finds exactly which cells are disputed without keeping a version for every cell. This command runs such nodes on a simulated network that loses, repeats and reorders messages, and crashes them.
+Weather model developers correct maps of terrain height and land cover by hand, on separate machines. gridpatch merges their corrections. Where two people raise or lower the same ground, the changes add together. Where one replaces a value that another has changed, it keeps both and shows exactly which cells are in dispute, so that someone can settle them before the map is written.
+
+It's one command on one machine. You give it a script that says who edits what and when they talk, and it simulates their machines, on a network that can lose, repeat and reorder messages while the machines crash. The maps that it reads and writes are real files.
+
+## Terms
+- The *grid* is a rectangle of *cells*. A *field*, such as height, has a whole number in each cell.
+- A *map* is a file with a field's numbers, as an Esri ASCII grid. A *hole* is a cell with no data, such as the sea, which a map marks with its `NODATA_value`.
+- A *node* is one person's machine, with its own copy of the fields. Nodes send each other their news in *patches*, and simulated time passes in *ticks*.
+- An *edit* changes a rectangular *area*. The area `3,1 5x2` has its top left cell in column 3 and row 1, counted from 0, and is 5 cells wide and 2 high.
+- An *adjustment* is an `add`. A *replacement* is a field's first value, a `set`, or a `settle` or `pick` that changed the cell.
+- An edit *knew of* another if its author had seen that one. Two edits are *concurrent* if neither knew of the other, and they *clash* in a cell if one of them also replaces it.
+- An *alternative* is a replacement with the adjustments made on top of it. A clash leaves a cell with several. It's *disputed* if they come to different numbers, until someone *settles* it on one value.
+- An edit is named by its author and its *logical time*, as in `ann@3`. That time is later than the time of every edit that it knew of.
+- A cell's *history* is its latest edits, which no other knew of. A *piece* is a rectangle of cells with the same history. Nodes keep pieces and not cells, which lets them handle very large grids.
+
+## Correcting a map, from file to file
+Build the program in this folder, which makes tmp/main:
 
     stet build
-    tmp/main run examples/ridge.txt      # run a script, or - for standard input
-    tmp/main random --seed 7 --nodes 4   # make up a script and run it
-    tmp/main random --seed 7 --script    # print a made-up script
-    tmp/main random --help               # sizes and fault rates
 
-The same script and `--seed` always give the same run. The first example's output begins:
-
-    height at bob, 0,0 10x5: 6 of 50 cells disputed
-      120  120  120  120  120  120  100  100  100  100
-      120  120  120  125  125  125  105  105  100  100
-      120  120  120  125  125  125* 105* 105*  80   80
-      100  100  100  105  105  105* 105* 105*  80   80
-      100  100  100  100  100   80   80   80   80   80
-      disputed 5,2 1x1: 125 or 80
-      disputed 6,2 2x1: 105 or 80
-      disputed 5,3 3x1: 105 or 80
-
-It exits with 1 for a mistake in a script or a map, and nothing is then run. It exits with 2 for a wrong option or a file that can't be read or written, and with 3 if it ran to the end but skipped a `write`.
-
-## From file to file
-Maps are Esri ASCII grids, such as examples/coast.asc:
+The map examples/coast.asc has four holes along its left and bottom edges:
 
     ncols 4
     nrows 3
@@ -35,7 +32,7 @@ Maps are Esri ASCII grids, such as examples/coast.asc:
     -9999 75 70 90
     -9999 -9999 5 6
 
-In examples/coast.txt, two people correct it, settle their differences and write it out:
+In the script examples/coast.txt, ann raises the top two rows by 5, while bob sets three of those cells to 80. Then ann sends bob her edit, and he looks at the result, settles it and writes a new map:
 
     grid 4x3
     nodes ann bob
@@ -48,7 +45,11 @@ In examples/coast.txt, two people correct it, settle their differences and write
     bob: pick height 0,0 4x3 1           # Each disputed cell gets its own adjusted number.
     bob: write height tmp/corrected.asc
 
-`tmp/main run examples/coast.txt` prints:
+Run it from this folder:
+
+    tmp/main run examples/coast.txt
+
+It prints what bob sees, with a star on each disputed cell. Here `map+5` means the cell's number in the map, plus 5.
 
     height at bob, 0,0 4x3: 2 of 12 cells disputed
       -9999     25     35     45
@@ -57,7 +58,7 @@ In examples/coast.txt, two people correct it, settle their differences and write
       disputed 2,1 2x1: map+5 or 80
     height at bob: wrote tmp/corrected.asc
 
-And tmp/corrected.asc then has:
+Since bob picked the first value of each disputed cell, tmp/corrected.asc now has:
 
     ncols 4
     nrows 3
@@ -69,25 +70,34 @@ And tmp/corrected.asc then has:
     -9999 80 75 95
     -9999 -9999 5 6
 
-- **Reading.** Each header line is a keyword, in any case, and one value. `ncols` and `nrows` have to match the grid, `NODATA_value` is optional, and the rest are only carried along. Then comes a 64-bit whole number for each cell, top row first. Paths are relative to the working folder, and maps are read once, before anything runs.
-- **Holes.** Adjustments don't move a cell that has the `NODATA_value` in the map, or was replaced by that number, though they can still clash there. Any other replacement fills the hole.
-- **Reports.** Drawn cells show numbers. In a rectangle's line, a value that comes from the map reads `map`, `map+5` or `map-5`, and it keeps that form when it's picked. Where alternatives come to the same number, the oldest gives the form.
-- **Writing.** A `write` is skipped if its node is down or sees any disputed cell in the field. A value beyond 64 bits couldn't be read back, so it stops the run, as a file that can't be written does. A file is replaced whole or not at all, and may be the one that was read. A field without a map gets a header with its corner at 0,0 and a `cellsize` of 1.
-- **After a skipped edit.** Once a `set`, `add`, `settle`, `pick` or `undo` has been skipped, at any node and in any field, every later `write` is skipped too, even to `-`. It names the first such line, as in `skipped line 7: line 6 was skipped, so the map may be wrong`, unless its node is down or sees a dispute, which it then says instead. No other skipped line stops a `write`, and nor does a `settle` or `pick` that changed no cell.
+To correct a map of your own, copy the script, give `grid` your map's `ncols` and `nrows`, and change the files and the edits. Read [Costs and limits](#costs-and-limits) before you write over a map that you need.
 
-Two things to beware of:
-- **A script can replace any file that its user can,** since a path may be absolute or use `..`. Read someone else's script before you run it.
-- **A value that's adjusted onto the `NODATA_value` reads back as a hole** once it's written, though it isn't one in the run that wrote it.
+## The command
+
+    tmp/main run examples/ridge.txt      # run a script, or - for standard input
+    tmp/main random --seed 7 --nodes 4   # make up a script and run it
+    tmp/main random --seed 7 --script    # print a made-up script
+    tmp/main random --help               # sizes and fault rates
+
+The script examples/ridge.txt has three nodes on a faulty network, and examples/ridge.out is what it prints. The same script and `--seed` always give the same run.
+
+| Exit code | What it means |
+|-|-|
+| 0 | The script ran to its end, and no `write` was skipped. |
+| 1 | The script or a map has a mistake, so nothing was run. |
+| 2 | An option is wrong, a file can't be read, or a map can't be written. |
+| 3 | The script ran to its end, but a `write` was skipped. |
+| 101 | A report couldn't be printed. |
 
 ## Scripts
-A script begins with its grid, its nodes, and one or more fields with the value or the map that their cells start from. `#` starts a comment, which may have any bytes. A file's name has to be UTF-8, with no U+FFFD, the mark of a name that's already damaged. Any other is a mistake in the script.
+A script begins with its grid, its nodes, and one or more fields with the value or the map that their cells start from. `#` starts a comment, which may have any bytes.
 
     grid 10x5
     nodes ann bob cy
     field height 100
     field cover from cover.asc
 
-An AREA is written `3,1 5x2`: the column and row of its top left cell, counted from 0, and then its width and height.
+Each line after those is one of the following.
 
 | Line | What it does |
 |-|-|
@@ -106,6 +116,14 @@ An AREA is written `3,1 5x2`: the column and row of its top left cell, counted f
 | `run TICKS` | Lets the nodes talk over the network. |
 | `sync` | Restarts any node that's down, heals the network, and runs without faults until all have saved every edit. |
 
+### Maps
+- **Reading.** Each header line is a keyword, in any case, and one value. `ncols` and `nrows` have to match the grid, `NODATA_value` is optional, and the rest are only carried along. Then comes a 64-bit whole number for each cell, top row first. Paths are relative to the working folder, and maps are read once, before anything runs.
+- **Names.** A file's name is one word. It has to be UTF-8, with no U+FFFD, the mark of a name that's already damaged. Any other is a mistake in the script.
+- **Holes.** Adjustments don't move a cell that has the `NODATA_value` in the map, or was replaced by that number, though they can still clash there. Any other replacement fills the hole.
+- **Reports.** Drawn cells show numbers. In a rectangle's line, a value that comes from the map reads `map`, `map+5` or `map-5`, and it keeps that form when it's picked. Where alternatives come to the same number, the oldest gives the form.
+- **Writing.** A `write` is skipped if its node is down or sees any disputed cell in the field. A value beyond 64 bits couldn't be read back, so it stops the run, as a file that can't be written does. A file is replaced whole or not at all, and may be the one that was read. A field without a map gets a header with its corner at 0,0 and a `cellsize` of 1.
+- **After a skipped edit.** Once a `set`, `add`, `settle`, `pick` or `undo` has been skipped, at any node and in any field, every later `write` is skipped too, even to `-`. It names the first such line, as in `skipped line 7: line 6 was skipped, so the map may be wrong`, unless its node is down or sees a dispute, which it then says instead. No other skipped line stops a `write`, and nor does a `settle` or `pick` that changed no cell.
+
 ### Undo
 After `ann: undo`, it's as if the edit had never been made. Its cells have their numbers, holes and disputes back, along with whatever ann has heard from others since. Its logical time isn't used again, and a file that was written stays as it is. An undo lasts through a crash.
 
@@ -113,28 +131,45 @@ It goes back one step, and there's no redo. A `settle` or `pick` that changed no
 
 **It's also skipped once ann has sent the cells that the edit changed,** by `send`, by `sync` or in answer to a peer during `run`. The other node would keep the edit, and the two would never agree. That holds even if the message is lost, since ann can't tell.
 
-## How it works
-- **A cell** (src/history.stet, src/pooling.stet) keeps its latest edits, each with what the cell held for its author. Merging drops one only if the other side has seen it and moved on.
-- **A field** (src/tiling.stet) is cut along each edit's edges, and neighbors with equal histories are rejoined.
-- **A map** (src/raster.stet, src/source.stet, src/export.stet) is shared by all the nodes, and never changes. A piece says only `map+5` (src/form.stet), and each cell's number is looked up to show, settle or write it.
-- **A node** (src/replica.stet, src/node.stet) sends its version vector to one peer in each tick, and gets back a patch of the pieces that are news to it. It saves an edit before anyone can hear of it, and refuses a patch that builds on something it lost in a crash.
-- **An undo** (src/replica.stet, src/node.stet) lays back the pieces that the edit replaced. Until then the node merges each patch into those too, so they're always what it would have without the edit.
-- **The simulation** is in src/network.stet and src/cluster.stet. A node's storage is simulated too, and a save is all or nothing. A restart replays what was saved since the last checkpoint, and makes a new one. If the node had nothing unsaved, that's proved to give the pieces that it had, so the simulation just keeps them. Only `write` writes a file.
+## Costs and limits
+**Files and output**
+- A script can replace any file that its user can, since a path may be absolute or use `..`. Read someone else's script before you run it.
+- A `#` in a file's name starts a comment, so writing `out#2.asc` replaces `out`.
+- Of two runs that write one file, the last wins, and neither is warned.
+- Only `NODATA_value` marks holes. If a header spells it another way, such as `NODATA`, adjustments move those cells.
+- A value that's adjusted onto the `NODATA_value` reads back as a hole once it's written, though it isn't one in the run that wrote it.
+- A map that's cut short inside its last number is read as whole, so `1234` may be read as `12`.
+- After any tick, the output ends with a summary line that counts messages and crashes. That follows a map printed by `write FIELD -`, so the output can't be read back as a map. Write to a file instead.
+- If a report can't be printed, as on a full disk, the exit code is 101, and a later `write` may still replace its file. A map that can't be printed gives 2.
 
-Cost follows the pieces and not the cells. On a 43200x21600 grid with three nodes, 10,000 random edits of up to 500x500 took about 5 seconds and 35 MB. A piece lists every adjustment since it was last replaced, so deep overlaps cost more: 1,000 adjustments of up to 10000x10000, with no replacement and one in each tick, took 27 seconds and 0.7 GB, and 2,000 took 4 minutes and 5 GB. Each edit also looks through all of its field's pieces, so 100,000 small edits, with no ticks between them, took 30 seconds. Every node has its own pieces in memory, and there's no limit on the number of nodes or edits but that.
+**Disputes**
+- Adjustments don't add together if they rest on different replacements, even of the same number. So if two people make the same `pick` or `set`, unaware of each other, and each adds 5, the 5 counts once and the cell isn't disputed.
+- A replacement that its author has replaced can stay in a dispute. That happens when someone else adjusted it without knowing of the later one, and such values pile up until the cell is settled.
 
-A rough 4320x2160 terrain map, with three nodes and 1,000 edits of 100 to 200 cells a side, was read, synced, settled and written in under a second and 110 MB. Settling has to cut around each cell where the clashing values happen to agree, so it costs more on a map with few different numbers. The same job took 2.5 seconds and 0.3 GB on 16 scattered kinds of land cover, and about 20 seconds and 1.6 GB on a checkerboard where every other cell agreed.
+**Time and memory**
 
-An undo costs about as much as its edit. After 15,000 edits on a 43200x21600 grid, flattening all of it and undoing that took under half a second.
+Cost follows the pieces and not the cells. Every node has its own pieces in memory, and nothing else limits the number of nodes or edits. An undo usually costs about as much as its edit, and crashes add little. These ordinary jobs are quick:
 
-A slope of 10,800 columns, drawn in any order, was shown, written or replaced in about a second or less. Laying many rows across many columns costs more, since each row cuts each column. With that whole slope disputed, undoing its `settle` took 5 seconds, and on a map the `settle` itself took a minute. Sending it to a node that still has the columns is slow in the same way.
+| Job | Rough cost |
+|-|-|
+| Three nodes make 10,000 random edits of up to 500x500 on a 43200x21600 grid. | 5 seconds, 35 MB |
+| Three nodes make 1,000 edits of 100 to 200 cells a side on a rough 4320x2160 terrain map, and sync, settle and write it. | 1 second, 110 MB |
+| A slope of 10,800 columns, drawn in any order, is shown, written or replaced. | 1 second |
+| Three edits of a whole 4320x2160 land-cover map are followed by 1,000 ticks, with 120 crashes or none. | 8 seconds |
 
-Crashes add little. After three edits of a whole 4320x2160 land-cover map, 1,000 ticks and a `sync`, a run had taken about 8 seconds, with no crashes or with 120.
+These kinds of work are slow:
+
+| What's slow | Example |
+|-|-|
+| Deep overlaps are slow, since a piece lists every adjustment since it was last replaced. | With one in each tick, 1,000 adjustments of up to 10000x10000 took 27 seconds and 0.7 GB, and 2,000 took 4 minutes and 5 GB. |
+| Very many edits are slow, since each looks through all of its field's pieces. | 100,000 small edits with no ticks between them took 30 seconds. |
+| Settling on a map with few different numbers is slow, since it cuts around each cell where the clashing values agree. | The terrain job above took 2.5 seconds and 0.3 GB on 16 scattered kinds of land cover, and 20 seconds and 1.6 GB on a checkerboard. |
+| Laying many rows across many columns is slow, since each row cuts each column. So is sending such rows to a node that has the columns. | With the whole slope above disputed, undoing its `settle` took 5 seconds, and on a map the `settle` itself took a minute. |
+| Hundreds of clashing nodes are slow. | After one overlapping `set` each, `sync` took 0.3 seconds for 100 nodes and 6 for 200. For 500, it was stopped at 100 seconds and 5 GB. |
+| Thousands of rounds of clashes on one area are slow. | With two nodes adjusting and one replacing in each tick, 2,000 rounds took 92 seconds and 2.4 GB. |
 
 ## What's proved
-These rules of the nodes hold for all inputs, unless the program panics or never ends. That a script's lines and the simulator drive the nodes correctly is only tested.
-
-An *adjustment* is an `add`. A *replacement* is a field's first value, a `set`, or a `settle` or `pick` that changed the cell. An *alternative* is a replacement with the adjustments made on top of it. An edit *knew of* another if its author had seen that one, and a cell's *history* is its latest edits, which no other knew of.
+The compiler proves these rules of the nodes for all inputs, unless the program panics or never ends. That a script's lines and the simulator drive the nodes correctly is only tested. `stet prove` checks the proofs, and `stet test --scripts` runs the tests.
 
 **Pieces and patches**
 - A field's pieces always cover its grid exactly once, and nothing outside it.
@@ -158,6 +193,7 @@ An *adjustment* is an `add`. A *replacement* is a field's first value, a `set`, 
 
 **Crashes**
 - A node saves at each of its own edits and undos and at every fourth tick, and restarts exactly as it last saved. No tick, crash, restart or `sync` makes it forget an edit that it has saved. A crash does lose what it has heard since, and below that no longer counts as seen.
+- A node that's down refuses edits and undos, ignores the network's messages, and neither saves nor asks for news in its turn of a tick.
 - A restart that replays any saved edit, undo or patch leaves none to be replayed again.
 - Old patches don't pile up. A node keeps at most 64 saved ones and 64 unsaved ones, and neither set has more pieces than the fields that it leads to. That limits pieces, and not bytes, and leaves out the pieces that it keeps for an undo.
 
@@ -172,6 +208,8 @@ An *adjustment* is an `add`. A *replacement* is a field's first value, a `set`, 
 The whole-run proofs are in src/any_run.stet, which drives the real nodes and isn't part of the built program.
 
 ## What's only tested
+Tests cover the following, and no proof does.
+
 - Exactly which other values a disputed cell has after a whole run, where they rest on a replacement that has itself been replaced. Every cell's values are compared with a model that keeps a full log for each cell, while messages are lost, repeated and reordered, and nodes crash.
 - That nodes which agree on every cell also cut the field into the same rectangles, and that no two pieces which could join are left apart.
 - That an undo leaves the field cut into the same rectangles as before the edit.
@@ -185,3 +223,12 @@ The whole-run proofs are in src/any_run.stet, which drives the real nodes and is
 - Reading scripts, the simulated network, when nodes crash and restart, the counts of messages, and the text of reports, including which cells they mark as disputed.
 
 At run time, a restart checks that each patch that it replays merges again.
+
+## How it works
+- **A cell** (src/history.stet, src/pooling.stet) keeps its latest edits, each with what the cell held for its author. Merging drops one only if the other side has seen it and moved on.
+- **A field** (src/tiling.stet) is a list of pieces (src/piece.stet). They're cut along each edit's edges (src/cutting.stet), and neighbors with equal histories are rejoined (src/rejoining.stet).
+- **A map** (src/raster.stet, src/source.stet, src/export.stet) is shared by all the nodes, and never changes. A piece says only `map+5` (src/form.stet), and each cell's number is looked up to show, settle or write it.
+- **A node** (src/replica.stet, src/node.stet) sends its version vector to one peer in each tick, and gets back a patch of the pieces that are news to it. It saves an edit before anyone can hear of it, and refuses a patch that builds on something it lost in a crash.
+- **An undo** (src/replica.stet, src/node.stet) lays back the pieces that the edit replaced. Until then the node merges each patch into those too, so they're always what it would have without the edit.
+- **The simulation** is in src/network.stet, src/machine.stet and src/cluster.stet. A node's storage is simulated too, and a save is all or nothing. A restart replays what was saved since the last checkpoint, and makes a new one. If the node had nothing unsaved, that's proved to give the pieces that it had, so the simulation just keeps them. Only `write` writes a file.
+- **A script** is read by src/script.stet and carried out by src/simulation.stet, and src/skip.stet has the reasons to skip a line. The tests in src/end_to_end/ run whole scripts, and are grouped by subject.

@@ -2,11 +2,15 @@
 import server/scenarios { CommandResult, read_file, run_command, write_file }
 import ./end_to_end/harness { lowland, run_on, with_tool }
 
+const readme: Str = embed "../README.md"
 const ridge: Str = embed "../examples/ridge.txt"
 const ridge_output: Str = embed "../examples/ridge.out"
 const coast: Str = embed "../examples/coast.txt"
 const coast_map: Str = embed "../examples/coast.asc"
 const coast_output: Str = embed "../examples/coast.out"
+
+const corrected_map: Text =
+  coast_map.replace("20 30 40", "25 35 45").replace("75 70 90", "80 75 95")
 
 test "the example prints its fields and disputes" with scenarios {
   with_tool(() => {
@@ -20,9 +24,13 @@ test "the other example goes from file to file" with scenarios {
     write_file("examples/coast.asc", coast_map)
     write_file("tmp/corrected.asc", "an older map")
     expect run_command("run -", input: coast) == CommandResult { stdout: coast_output }
-    expect read_file("tmp/corrected.asc")
-      == coast_map.replace("20 30 40", "25 35 45").replace("75 70 90", "80 75 95")
+    expect read_file("tmp/corrected.asc") == corrected_map
   })
+}
+
+test "README.md shows the coast example as it runs" {
+  shown = each(coast_map, coast, coast_output, corrected_map)
+  expect readme.replace("\n    ", "\n").contains(shown)
 }
 
 test "nothing is run if the script has a mistake, or can't be read" with scenarios {
