@@ -19,29 +19,25 @@ None.
 
 ### Values and disputes
 - A disputed cell has the value that rests on the oldest replacement. So where a replacement clashes with an adjustment, the adjusted value stands and the replacement is the alternative. The older of two has the lower logical time, or in a tie, the node that's listed first.
-- Clashing edits that come to the same number aren't a dispute.
-- Adjustments don't add together if they rest on different replacements, even of the same number. If ann and bob each set a cell to 50 and add 5, unaware of each other, it's 55 and isn't disputed.
-- An adjustment of a disputed cell moves every alternative but a hole. So it only starts or ends a dispute by moving a value off or onto a hole's number.
+- An adjustment only starts or ends a dispute by moving a value off or onto a hole's number.
 - An adjustment that was replaced comes back only as part of an alternative, when someone else made a further adjustment on top of it without knowing of the replacement.
-- Old adjustments are never folded into one number, so `pieces` can name every edit behind a value.
 - Settling a cell, adjusting it by 0 and setting it to the value that it has are all edits, so each can clash with one that its author hadn't seen.
-- `pick` leaves a cell disputed if it has fewer values than the number that was picked.
 - Numbers in a script have to fit in 64 bits, and their sums are exact beyond that.
-- A value that adjustments bring to just the `NODATA_value` isn't a hole, so later ones still move it. A picked plain number is a hole if it's the `NODATA_value`, and a picked `map+5` is one just where the map has one.
+- A picked plain number is a hole if it's the `NODATA_value`, and a picked `map+5` is one just where the map has one.
 
 ### Undo and skipped lines
-- A line that edits, undoes, prints or sends at a node that's down is skipped. The output says so, and the exit code is still 0, unless the line is a `write`.
+- A line that edits, undoes, prints or sends at a node that's down is skipped. The output says so.
 - After a skipped edit or undo, a `write` with a value beyond 64 bits is skipped like any other, and doesn't stop the run.
-- An edit that has been sent can't be undone, even if the patch was lost or its receiver crashed. Hearing from others doesn't stop an undo, and nor does sending a `settle` or `pick` that changed no cell.
+- A sent edit doesn't become undoable again if its receiver crashes. Hearing from others doesn't stop an undo, and nor does sending a `settle` or `pick` that changed no cell.
 - Other nodes still hear of an undone edit's logical time, as they do of a `settle` that changed no cell. Until then the nodes aren't in step, and afterward their edits come later than it.
 
 ### Crashes and the network
-- A node saves at each of its own edits and undos, at every fourth tick and at the end of `sync`. A crash loses what it has heard since, even by `send`, until it hears that again.
+- `send` doesn't make its receiver save, so a crash can lose what it brought, until the node hears that again.
 - A node that crashes by chance restarts after 1 to 5 ticks. One that a script crashes stays down until `restart` or `sync`, and `restart` does nothing to a node that's up.
 - A new `split` takes the place of the last one. `send` ignores splits and faults.
-- If any ticks have passed, the last line counts the messages and crashes, and says whether the nodes are in step: all up, and having seen the same edits. A message counts as lost if chance or a split stopped every copy of it. One that reaches a node that's down is ignored, and doesn't count as lost.
+- The summary line says whether the nodes are in step: all up, and having seen the same edits. A message counts as lost if chance or a split stopped every copy of it. One that reaches a node that's down is ignored, and doesn't count as lost.
 
 ### Files
 - A map's header ends at the first line that doesn't begin with a letter. Blank lines and a byte-order mark are dropped. A keyword may be repeated, but `ncols`, `nrows` and `NODATA_value` have to give the same number each time.
 - A script's own mistakes are reported before any map is read, and then the first map that's bad or unreadable.
-- A file's name is one word of the script, so it has no spaces or `#`. After `from`, `-` is just a file's name.
+- After `from`, `-` is just a file's name.
