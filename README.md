@@ -165,7 +165,7 @@ These kinds of work are slow:
 | Very many edits are slow, since each looks through all of its field's pieces. | 100,000 small edits with no ticks between them took 30 seconds. |
 | Settling on a map with few different numbers is slow, since it cuts around each cell where the clashing values agree. | The terrain job above took 2.5 seconds and 0.3 GB on 16 scattered kinds of land cover, and 20 seconds and 1.6 GB on a checkerboard. |
 | Laying many rows across many columns is slow, since each row cuts each column. So is sending such rows to a node that has the columns. | With the whole slope above disputed, undoing its `settle` took 5 seconds, and on a map the `settle` itself took a minute. |
-| Hundreds of clashing nodes are slow. | After one overlapping `set` each, `sync` took 0.3 seconds for 100 nodes and 6 for 200. For 500, it was stopped at 100 seconds and 5 GB. |
+| Hundreds of clashing nodes are slow. | After one overlapping `set` each, `sync` took 0.3 seconds for 100 nodes and 6 for 200. For 500, it was stopped at 100 seconds and 5 GB. Where all of the edits overlapped, 150 nodes took 25 seconds. |
 | Thousands of rounds of clashes on one area are slow. | With two nodes adjusting and one replacing in each tick, 2,000 rounds took 92 seconds and 2.4 GB. |
 
 ## What's proved
